@@ -1,0 +1,3 @@
+# Two Summers a Year
+
+A full-screen terminal game about protecting the feeding stops of migrating terns.
