@@ -21,6 +21,8 @@ pub table Stop | title: Str     | band: Int | coast: Int {
   nether       | "Nether Ice"   | 7         | 0
 }
 
+pub fn Stop.is_home(self) -> Bool { @coast == 0 }
+
 pub const stop_count = 14
 const last_band = 7
 
@@ -34,6 +36,7 @@ pub table Heading | goal: Stop | departure: Int | sign: Int {
 pub fn Heading.bands_gained(self, from: Stop, to: Stop) -> Int { (from.band - to.band) * @sign }
 
 const days_per_band = 12
+const days_to_midsummer = 45
 
 // The day that the terns' inherited timetable brings them to a stop.
 pub fn Heading.due_day(self, stop: Stop) -> Int {
@@ -102,10 +105,9 @@ fn invent_place(stop: Stop, meander: F64, edit rng: random.Rng) -> Place {
 
 // No flock can go around a summer home, so the homes warm only gently.
 fn invent_warming(stop: Stop, edit rng: random.Rng) -> Warming {
-  is_home = stop.coast == 0
   Warming {
     rate: rng.between(3, 7),
-    spell_rate: if is_home { rng.between(3, 8) } else { rng.between(10, 36) },
+    spell_rate: if stop.is_home() { rng.between(3, 8) } else { rng.between(10, 36) },
     spell_start: u8(rng.below(20)),
   }
 }
@@ -117,9 +119,11 @@ pub fn Atlas.place(self, stop: Stop) -> Place { @sites[Int(stop)].place }
 pub fn Atlas.distance(self, from: Stop, to: Stop) -> Distance { @distances[Int(from)][Int(to)] }
 
 // When the bloom that feeds this heading's flocks peaks, in tenths of a day from New Year. In year
-// 0 that's the day they're due. After long enough it falls in the year before, and is negative.
+// 0 that's the day they're due, or at a home the middle of their stay. After long enough it falls
+// in the year before, and is negative.
 pub fn Atlas.peak_tenths(self, stop: Stop, heading: Heading, year: Size) -> Int {
-  heading.due_day(stop) * 10 - @sites[Int(stop)].warming.advance(year)
+  first_peak = heading.due_day(stop) + if stop.is_home() { days_to_midsummer } else { 0 }
+  first_peak * 10 - @sites[Int(stop)].warming.advance(year)
 }
 
 pub fn Atlas.peak_day(self, stop: Stop, heading: Heading, year: Size) -> Int {
