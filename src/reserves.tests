@@ -1,0 +1,20 @@
+test "a fourth reserve is refused until one is lifted" {
+  var reserves = Reserves()
+  for stop in [Stop.cold, :glass, :jade] { reserves.toggle(stop) }
+  expect reserves.toggle(:mist) fails :none_left
+  reserves.toggle(:glass)
+  reserves.toggle(:mist)
+  expect Stop.all.filter(stop => reserves.covers(stop)) == [:cold, :jade, :mist]
+}
+
+test "once a day has passed, a reserve stays until New Year" {
+  var reserves = Reserves()
+  reserves.toggle(:cold)
+  reserves.end_day(false)
+  expect reserves.toggle(:cold) fails :fixed_until_new_year
+  reserves.end_day(true)
+  reserves.end_day(false)
+  expect reserves.standing(:cold) == :movable
+  reserves.toggle(:cold)
+  expect not reserves.covers(:cold) and reserves.spare() == 3
+}
