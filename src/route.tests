@@ -1,0 +1,57 @@
+const globe = Atlas(1)
+
+// A fat flock in the far south on a calm day, which remembers nothing.
+fn setting_out() -> Outlook {
+  Outlook {
+    here: :nether,
+    heading: :north,
+    fat: max_fat,
+    memory: [none; stop_count],
+    tailwind: 0,
+    catches: [200; stop_count],
+  }
+}
+
+test "of the stops in sight, a flock takes the one with better fishing" {
+  var outlook = setting_out()
+  rich = each(Stop.lantern, Stop.mist)
+  outlook.catches[Int(rich)] = 600
+  expect outlook.choose(globe)?.stop == rich
+}
+
+test "a stop out of sight is chosen by memory, and not by what's there today" {
+  var outlook = setting_out()
+  outlook.catches[Int(Stop.jade)] = 700
+  expect outlook.choose(globe)?.stop != :jade
+
+  outlook.catches[Int(Stop.jade)] = 0
+  outlook.memory[Int(Stop.jade)] = 600
+  expect outlook.choose(globe)?.stop == :jade
+}
+
+test "a headwind or a lack of fat puts a good stop out of reach" {
+  var outlook = setting_out()
+  outlook.memory[Int(Stop.jade)] = 700
+  expect Outlook { ..outlook, tailwind: -18 }.choose(globe)?.stop is some(:lantern | :mist)
+  expect Outlook { ..outlook, fat: 3000 }.choose(globe)?.stop is some(:lantern | :mist)
+  expect Outlook { ..outlook, fat: 1000 }.choose(globe) is none
+}
+
+test "a flock doesn't turn back, or go on from its goal" {
+  expect Outlook { ..setting_out(), heading: :south, memory: [700; stop_count] }.choose(globe)
+    is none
+}
+
+test "on every globe, a fat flock with no memory can find a way on from anywhere, even in a gale" (
+  seed: u32,
+) {
+  atlas = Atlas(seed)
+  for heading in Heading.all {
+    for here in Stop.all {
+      outlook = Outlook { ..setting_out(), here, heading, tailwind: -20 }
+      expect (outlook.choose(atlas) is none) == (here == heading.goal)
+    }
+  }
+}
+
+expect flight_cost(84, 0) == 760 and flight_cost(85, 0) == 1140 and flight_cost(85, 1) == 760
