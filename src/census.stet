@@ -5,7 +5,7 @@ pub data Losses { aged: Size = 0, starved: Size = 0, exhausted: Size = 0 }
 
 pub fn Losses.total(self) -> Int { @aged + @starved + @exhausted }
 
-fn Losses.plus(self, more: Losses) -> Losses {
+pub fn Losses.plus(self, more: Losses) -> Losses {
   Losses {
     aged: @aged + more.aged,
     starved: @starved + more.starved,

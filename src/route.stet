@@ -13,6 +13,9 @@ pub const airspeed = 42
 // The fat that a day's flying burns.
 pub const flight_burn = 380
 
+// A flock likes to land with this much fat left.
+pub const safe_margin = 1500
+
 // A flock can see the stops within this distance, and how good the fishing is there.
 pub const sight: Distance = 310
 
@@ -50,10 +53,9 @@ pub fn Outlook.prospect(self, atlas: Atlas, stop: Stop) -> Prospect? {
 // Good fishing counts for most. Then a flock likes to get on, to go straight, and to land with
 // something in hand.
 fn Outlook.appeal(self, prospect: Prospect) -> Int {
-  safe_margin = 900
   shortfall = max(safe_margin - (@fat - prospect.cost), 0)
   bands = @heading.bands_gained(@here, prospect.stop)
-  8 * prospect.catch_rate + 2200 * bands - prospect.cost - 2 * shortfall
+  8 * prospect.catch_rate + 2200 * bands - prospect.cost - 4 * shortfall
 }
 
 pub spec fn Outlook.knows(self, atlas: Atlas, stop: Stop) -> Bool {

@@ -1,0 +1,274 @@
+// A day in the life of a flock: feeding, leaving, flying, breeding and dying.
+import arrays
+import random
+import ./atlas { Atlas, Distance, Heading, Stop, stop_count }
+import ./calendar { Date, Day, days_after }
+import ./census { Losses }
+import ./food { Catch, Shoal }
+import ./route { Fat, Outlook, Prospect, airspeed, flight_burn, max_fat, sight }
+import ./wind { Wind }
+
+// The fat that a day at a stop burns.
+pub const upkeep = 150
+
+// Below this much fat, birds begin to starve.
+pub const hungry_fat = 1000
+
+// Parents feed their chicks from the first of these days, and the chicks fledge on the second.
+pub const hatching_day = 150
+pub const fledging_day = 210
+
+// Parents give up to `chick_meal` a day, but keep `parent_fat` for themselves.
+const chick_meal = 220
+const parent_fat = 3000
+
+// The chicks that a hundred birds raise if no meal is missed.
+const best_brood_percent = 18
+
+// A flock forgets a stop when it has stayed away for more years than this.
+const memory_years = 4
+
+// Why a flock hasn't left its stop.
+pub type Reason =
+  | just_landed
+  | summering
+  | fattening
+  | ahead_of_calendar
+  | awaiting_wind
+  | nothing_in_reach
+
+// `caught` adds up the catch rate over the `days` of the stay.
+pub data Stay {
+  stop: Stop,
+  heading: Heading,
+  reason: Reason = :just_landed,
+  days: Size = 0,
+  caught: Size = 0,
+}
+
+pub data Leg { from: Stop, heading: Heading, prospect: Prospect, flown: Size = 0 }
+pub type Activity = resting(Stay) | flying(Leg)
+
+data Recollection { catch_rate: Catch, year: Size }
+
+// How many days after the common calendar a flock's own runs.
+pub type Lag = Int where -6 <= it <= 6
+
+pub type Flock {
+  pub readonly birds: Size,
+  // What each of its birds carries.
+  pub readonly fat: Fat,
+  pub readonly lag: Lag,
+  pub readonly activity: Activity,
+  // For each heading, since a stop can be good in one season and bare in the other.
+  memories: [[Recollection?; stop_count]; 2],
+  // What each bird has given its chicks this summer.
+  brood_food: Size = 0,
+}
+
+// What a flock lives among on one day. `catches` is the fishing at each stop as the day begins.
+pub data Surroundings {
+  date: Date,
+  atlas: read Atlas,
+  wind: read Wind,
+  catches: [Catch; stop_count],
+}
+
+pub data DayReport { chicks: Size, losses: Losses }
+
+// A flock begins in the far south, and has learned some of the stops from its parents.
+pub fn Flock.new(birds: Size, lag: Lag, edit rng: random.Rng) -> Flock {
+  claim result.birds == birds
+
+  memories = arrays.map(Heading.all, heading => arrays.map(Stop.all, stop => {
+    is_known = heading.calls_at(stop) and (stop.is_home() or rng.chance(0.5))
+    if is_known { some(Recollection { catch_rate: 500, year: 0 }) } else { none }
+  }))
+
+  Flock {
+    birds,
+    fat: max_fat,
+    lag,
+    activity: :resting(Stay { stop: :nether, heading: :south, reason: :summering }),
+    memories,
+  }
+}
+
+// The calendar alone says which way a flock wants to go, so one that's very late turns around
+// wherever it is.
+pub fn Flock.heading_on(self, day: Day) -> Heading {
+  if Heading.north.departure <= day - @lag < Heading.south.departure { :north } else { :south }
+}
+
+pub fn Flock.remembered_catch(self, stop: Stop, heading: Heading) -> Catch? {
+  @memories[Int(heading)][Int(stop)]?.catch_rate
+}
+
+spec fn Flock.may_fly(self, leg: Leg, around: Surroundings) -> Bool {
+  distance = around.atlas.distance(leg.from, leg.prospect.stop)
+  knows = distance <= sight or @memories[Int(leg.heading)][Int(leg.prospect.stop)] is not none
+  knows
+    and @fat / flight_burn * (airspeed + around.wind.tailwind(leg.from, leg.heading)) >= distance
+}
+
+// This is the only way that a flock changes, so its claims cover all that a flock does.
+pub fn Flock.live_day(
+  edit self,
+  around: Surroundings,
+  edit shoals: [Shoal; stop_count],
+  edit rng: random.Rng,
+) -> DayReport {
+  require @birds > 0
+  claim @birds == old @birds + result.chicks - result.losses.total()
+
+  // It sets off only for a stop that it knows and expects to reach, and lands only at that stop.
+  claim match (old @activity, @activity) {
+    (:resting(stay), :flying(leg)) => leg.from == stay.stop and @may_fly(leg, around)
+    (:flying(before), :flying(leg)) => leg.prospect.stop == before.prospect.stop
+    (:flying(leg), :resting(stay)) => stay.stop == leg.prospect.stop
+    (:resting(before), :resting(stay)) => stay.stop == before.stop
+  }
+
+  // It never leaves a home before its day in the calendar.
+  claim if @activity is :flying(_) and old @activity is :resting(stay) {
+    (stay.stop != :nether or 60 <= around.date.day - @lag < 225)
+      and (stay.stop != :aurora or not 60 <= around.date.day - @lag < 225)
+  }
+
+  // Any fat that its birds gain comes out of the food at the stop where it rests.
+  claim match old @activity {
+    :resting(stay) => (@fat - old @fat) * old @birds
+      <= (old shoals)[Int(stay.stop)].stock - shoals[Int(stay.stop)].stock
+    :flying(_) => @fat <= old @fat
+  }
+
+  if around.date.day == 0 { @forget_old_stops(around.date.year) }
+  var exhausted = 0
+  match @activity {
+    :resting(stay) => {
+      fed = @forage(stay, around.date.day, edit shoals[Int(stay.stop)])
+      @stay_or_leave(fed, around)
+    }
+    :flying(leg) => {
+      if @fat < flight_burn { exhausted = @lose(7000, edit rng) }
+      @fly(leg, around)
+    }
+  }
+
+  hunger = if @activity is :resting(_) { max(hungry_fat - @fat, 0) } else { 0 }
+  starved = @lose(hunger * 3 / 2, edit rng)
+  aged = @lose(28, edit rng)
+  chicks = if around.date.day == fledging_day { @fledge() } else { 0 }
+  DayReport { chicks, losses: Losses { aged, starved, exhausted } }
+}
+
+fn Flock.forget_old_stops(edit self, year: Size) {
+  for edit memory in @memories {
+    for edit recollection in memory {
+      if recollection is some(visit) and year - visit.year > memory_years { recollection = none }
+    }
+  }
+}
+
+// Eats for a day, and returns the stay with that day added.
+fn Flock.forage(edit self, stay: Stay, day: Day, edit shoal: Shoal) -> Stay {
+  require @birds > 0
+
+  is_nesting = stay.stop is :aurora and hatching_day <= day < fledging_day
+  wanted_for_chicks = if is_nesting { chick_meal } else { 0 }
+  catch_rate = shoal.catch_rate()
+  ration = shoal.feed(@birds, max_fat - @fat + upkeep + wanted_for_chicks)
+  in_hand = max(@fat + ration - upkeep, 0)
+  given = (in_hand - parent_fat).clamp(0, wanted_for_chicks)
+  @fat = in_hand - given
+  @brood_food += given
+  Stay { ..stay, days: stay.days + 1, caught: stay.caught + catch_rate }
+}
+
+fn Flock.outlook(self, here: Stop, around: Surroundings) -> Outlook {
+  heading = @heading_on(around.date.day)
+  Outlook {
+    here,
+    heading,
+    fat: @fat,
+    memory: arrays.map(@memories[Int(heading)], recollection => recollection?.catch_rate),
+    tailwind: around.wind.tailwind(here, heading),
+    catches: around.catches,
+  }
+}
+
+fn Flock.stay_or_leave(edit self, stay: Stay, around: Surroundings) {
+  outlook = @outlook(stay.stop, around)
+  prospect = outlook.choose(around.atlas) else {
+    reason: Reason = if stay.stop == outlook.heading.goal { :summering } else { :nothing_in_reach }
+    @activity = :resting(Stay { ..stay, reason })
+    return
+  }
+
+  days_since_due = days_after(outlook.heading.due_day(stay.stop), around.date.day - @lag)
+  if reason_to_linger(outlook, prospect, days_since_due) is some(reason) {
+    @activity = :resting(Stay { ..stay, reason })
+    return
+  }
+
+  @remember(stay, around.date.year)
+  @activity = :flying(Leg { from: stay.stop, heading: outlook.heading, prospect })
+}
+
+// Why a flock that has somewhere to go would stay another day. The later it is, the less will keep
+// it, and nothing keeps it at a home once the calendar says to go.
+fn reason_to_linger(outlook: Outlook, prospect: Prospect, days_since_due: Int) -> Reason? {
+  gain = outlook.catches[Int(outlook.here)] - upkeep
+  if outlook.here.is_home() or gain <= 0 { return none }
+  if outlook.fat < prospect.cost + route.safe_margin and days_since_due < 30 { return :fattening }
+  if gain >= 100 and outlook.fat < max_fat - 500 and days_since_due < 12 { return :fattening }
+  if gain >= 100 and days_since_due < 5 { return :ahead_of_calendar }
+  if outlook.tailwind <= -10 and days_since_due < 15 { return :awaiting_wind }
+  none
+}
+
+// The latest visit counts for as much as all the earlier ones.
+fn Flock.remember(edit self, stay: Stay, year: Size) {
+  require stay.days > 0
+
+  found = stay.caught / stay.days
+  earlier = @remembered_catch(stay.stop, stay.heading) else found
+  @memories[Int(stay.heading)][Int(stay.stop)] = Recollection {
+    catch_rate: (earlier + found) / 2,
+    year,
+  }
+}
+
+// The flock meets the wind of the nearer stop, which may not be the one that it expected.
+fn Flock.fly(edit self, leg: Leg, around: Surroundings) {
+  to = leg.prospect.stop
+  distance: Distance = around.atlas.distance(leg.from, to)
+  nearer = if 2 * leg.flown < distance { leg.from } else { to }
+  flown = leg.flown + airspeed + around.wind.tailwind(nearer, leg.heading)
+  @fat = max(@fat - flight_burn, 0)
+  @activity = if flown < distance {
+    :flying(Leg { ..leg, flown })
+  } else {
+    :resting(Stay { stop: to, heading: leg.heading })
+  }
+}
+
+// A bird's chance of dying today, in 100,000.
+type Risk = Int where 0 <= it <= certain
+const certain = 100_000
+
+// Returns how many birds died. A fraction of a bird is rounded up or down by chance.
+fn Flock.lose(edit self, risk: Risk, edit rng: random.Rng) -> Size {
+  lost = (@birds * risk + rng.below(certain)) / certain
+  @birds -= lost
+  lost
+}
+
+// Adds this summer's chicks to the flock, and returns how many there are.
+fn Flock.fledge(edit self) -> Size {
+  full_brood_food = chick_meal * (fledging_day - hatching_day)
+  chicks = @birds * best_brood_percent * @brood_food / (100 * full_brood_food)
+  @birds += chicks
+  @brood_food = 0
+  chicks
+}

@@ -1,0 +1,112 @@
+const globe = Atlas(1)
+
+fn flock_at(stop: Stop, heading: Heading, fat: Fat) -> Flock {
+  Flock {
+    birds: 1000,
+    fat,
+    lag: 0,
+    activity: :resting(Stay { stop, heading }),
+    memories: [[none; stop_count]; 2],
+  }
+}
+
+// Lives these days in the prevailing wind, with this much food at every stop each morning, and
+// returns the sum of their reports.
+fn Flock.live(edit self, first: Day, last: Day, stock: Size, year: Size = 0) -> DayReport {
+  var rng = random.new(1), total = DayReport { chicks: 0, losses: Losses {} }
+  wind = Wind(1)
+  for day in first..=last {
+    var shoals = [Shoal(stock); stop_count]
+    catches = arrays.map(shoals, shoal => shoal.catch_rate())
+    around = Surroundings { date: Date { year, day }, atlas: globe, wind, catches }
+    report = @live_day(around, edit shoals, edit rng)
+    total.chicks += report.chicks
+    total.losses = total.losses.plus(report.losses)
+  }
+
+  total
+}
+
+const plenty = 10_000_000
+
+test "a flock leaves home on its own day of the calendar, however good or poor the fishing" {
+  lag = each(-6, 0, 6)
+  stock = each(900_000, plenty)
+  var flock = Flock { ..flock_at(:nether, :south, max_fat), lag }
+  _ = flock.live(30, 59 + lag, stock)
+  expect flock.activity is :resting(Stay { reason: :summering, .. })
+  _ = flock.live(60 + lag, 60 + lag, stock)
+  expect flock.activity is :flying(Leg { heading: :north, .. })
+}
+
+test "a well fed flock sees two summers, raises chicks and loses birds only to age" {
+  var flock = flock_at(:nether, :south, max_fat)
+  outward = flock.live(0, 149, plenty)
+  expect flock.activity is :resting(Stay { stop: :aurora, .. })
+  rest = flock.live(150, 359, plenty)
+  expect flock.activity is :resting(Stay { stop: :nether, .. })
+  expect 165 <= rest.chicks <= 175
+  expect outward.losses.total() == outward.losses.aged and rest.losses.total() == rest.losses.aged
+}
+
+test "a flock that reaches the colony late raises fewer chicks" {
+  var punctual = flock_at(:aurora, :north, max_fat), late = flock_at(:aurora, :north, max_fat)
+  expect punctual.live(150, 210, plenty).chicks == punctual.birds * 18 / 118
+  expect late.live(180, 210, plenty).chicks == late.birds * 9 / 109
+}
+
+test "a flock with too little fat to go on stays and starves" {
+  var flock = flock_at(:jade, :north, 900)
+  expect flock.live(80, 100, 0).losses.starved > 200
+  expect flock.activity is :resting(Stay { stop: :jade, reason: :nothing_in_reach, .. })
+}
+
+test "a flock that runs out of fat over the sea loses birds" {
+  prospect = Prospect { stop: :jade, is_seen: false, catch_rate: 500, cost: 0 }
+  var flock = Flock {
+    ..flock_at(:nether, :north, 2 * flight_burn),
+    activity: :flying(Leg { from: :nether, heading: :north, prospect }),
+  }
+
+  expect flock.live(60, 61, plenty).losses.exhausted == 0
+  expect flock.live(62, 62, plenty).losses.exhausted == 70
+}
+
+test "a flock that's still on its way north turns south by the calendar" {
+  var flock = flock_at(:glass, :north, max_fat)
+  _ = flock.live(225, 225, 0)
+  expect flock.activity is :flying(Leg { heading: :south, .. })
+}
+
+test "a flock remembers a stop for that season only, and forgets it after staying away" {
+  var flock = flock_at(:jade, :north, max_fat)
+  _ = flock.live(100, 100, 2_400_000)
+  expect flock.remembered_catch(:jade, :north) == 350
+    and flock.remembered_catch(:jade, :south) is none
+  _ = flock.live(0, 0, plenty, year: 4)
+  expect flock.remembered_catch(:jade, :north) == 350
+  _ = flock.live(0, 0, plenty, year: 5)
+  expect flock.remembered_catch(:jade, :north) is none
+}
+
+test "fat, the wind and the date decide whether a flock lingers" {
+  ready = Outlook {
+    here: :jade,
+    heading: :north,
+    fat: max_fat,
+    memory: [none; stop_count],
+    tailwind: 0,
+    catches: [500; stop_count],
+  }
+
+  next = Prospect { stop: :halcyon, is_seen: true, catch_rate: 500, cost: 1900 }
+  expect reason_to_linger(ready, next, 6) is none
+  expect reason_to_linger(ready, next, 0) == :ahead_of_calendar
+  expect reason_to_linger(Outlook { ..ready, fat: 4000 }, next, 6) == :fattening
+  expect reason_to_linger(Outlook { ..ready, fat: 4000 }, next, 20) is none
+  expect reason_to_linger(Outlook { ..ready, fat: 2000 }, next, 20) == :fattening
+  expect reason_to_linger(Outlook { ..ready, tailwind: -10 }, next, 6) == :awaiting_wind
+  expect reason_to_linger(Outlook { ..ready, tailwind: -10 }, next, 20) is none
+  expect reason_to_linger(Outlook { ..ready, fat: 2000, catches: [100; stop_count] }, next, 0)
+    is none
+}
