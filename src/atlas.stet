@@ -106,9 +106,9 @@ fn invent_place(stop: Stop, meander: F64, edit rng: random.Rng) -> Place {
 // No flock can go around a summer home, so the homes warm only gently.
 fn invent_warming(stop: Stop, edit rng: random.Rng) -> Warming {
   Warming {
-    rate: rng.between(3, 7),
-    spell_rate: if stop.is_home() { rng.between(3, 8) } else { rng.between(10, 36) },
-    spell_start: u8(rng.below(20)),
+    rate: rng.between(1, 4),
+    spell_rate: if stop.is_home() { rng.between(3, 8) } else { rng.between(3, 36) },
+    spell_start: u8(max(rng.between(-6, 22), 0)),
   }
 }
 

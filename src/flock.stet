@@ -23,7 +23,7 @@ const chick_meal = 220
 const parent_fat = 3000
 
 // The chicks that a hundred birds raise if no meal is missed.
-const best_brood_percent = 18
+const best_brood_percent = 20
 
 // A flock forgets a stop when it has stayed away for more years than this.
 const memory_years = 4

@@ -45,14 +45,14 @@ test "a well fed flock sees two summers, raises chicks and loses birds only to a
   expect flock.activity is :resting(Stay { stop: :aurora, .. })
   rest = flock.live(150, 359, plenty)
   expect flock.activity is :resting(Stay { stop: :nether, .. })
-  expect 165 <= rest.chicks <= 175
+  expect 183 <= rest.chicks <= 193
   expect outward.losses.total() == outward.losses.aged and rest.losses.total() == rest.losses.aged
 }
 
 test "a flock that reaches the colony late raises fewer chicks" {
   var punctual = flock_at(:aurora, :north, max_fat), late = flock_at(:aurora, :north, max_fat)
-  expect punctual.live(150, 210, plenty).chicks == punctual.birds * 18 / 118
-  expect late.live(180, 210, plenty).chicks == late.birds * 9 / 109
+  expect punctual.live(150, 210, plenty).chicks == punctual.birds * 20 / 120
+  expect late.live(180, 210, plenty).chicks == late.birds * 10 / 110
 }
 
 test "a flock with too little fat to go on stays and starves" {

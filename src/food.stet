@@ -10,17 +10,17 @@ pub const max_catch = 700
 pub type Catch = Int where 0 <= it <= max_catch
 
 // What the sea holds between blooms. A small flock just gets by on it.
-const lean_stock = 900_000
+const lean_stock = 1_000_000
 
 // With this much food about, a bird makes half of its best catch.
 const half_catch_stock = 2_400_000
 
 // Each day, these percentages of a bloom's food swim off, and are taken by the fishing fleets.
-const dispersal_percent = 4
-const fishing_percent = 11
+const dispersal_percent = 3
+const fishing_percent = 13
 
 // Each day, a stop that's been eaten bare makes up this percentage of what it lacks.
-const recovery_percent = 15
+const recovery_percent = 40
 
 // A bloom lasts for `half_days` on each side of its peak, when it adds `peak_growth` in a day.
 data Bloom { half_days: Int, peak_growth: Int }

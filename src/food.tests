@@ -25,7 +25,7 @@ test "protection makes a bloom linger for birds that are a month late" {
 }
 
 test "protection can't bring back a bloom that's long over" {
-  expect catch_after_peak(110, true) < 250
+  expect catch_after_peak(170, true) < 250
 }
 
 test "a stop that's eaten bare recovers" {

@@ -17,7 +17,7 @@ pub const flight_burn = 380
 pub const safe_margin = 1500
 
 // A flock can see the stops within this distance, and how good the fishing is there.
-pub const sight: Distance = 310
+pub const sight: Distance = 355
 
 // How good the fishing has been at each stop on one heading, or none if the flock doesn't know it.
 pub type Memory = [Catch?; stop_count]

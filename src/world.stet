@@ -1,0 +1,76 @@
+// The whole simulation, a day at a time.
+import arrays
+import random
+import ./atlas { Atlas, Stop, stop_count }
+import ./calendar { Date, year_days }
+import ./census { Ledger }
+import ./flock { Flock, Surroundings }
+import ./food { Shoal, bloom_growth }
+import ./reserves { Reserves }
+import ./wind { Wind }
+
+pub const flock_count = 12
+
+pub type World {
+  pub readonly atlas: Atlas,
+  // The day that's about to be lived.
+  pub readonly date: Date,
+  pub readonly wind: Wind,
+  pub readonly shoals: [Shoal; stop_count],
+  pub readonly reserves: Reserves,
+  // A flock that dies out stays in the list, with no birds.
+  pub readonly flocks: List<Flock>,
+  pub readonly ledger: Ledger,
+  rng: random.Rng,
+}
+  // The ledger accounts for every bird in the flocks, on every day.
+  claim @flocks.sum(flock => flock.birds) == @ledger.balance()
+  // Every finished year has its census.
+  claim @ledger.years.size == @date.year
+
+// Returns the world as year 1 begins. Year 0 has been lived with no reserves, so that the player
+// has a year's records to go on.
+pub fn World.new(seed: u32) -> World {
+  var rng = random.stream(seed, 2)
+  flocks =
+    List.filled_by(flock_count, at => Flock(rng.between(240, 360), at - flock_count / 2, edit rng))
+  var world = World {
+    atlas: Atlas(seed),
+    date: Date { year: 0, day: 0 },
+    wind: Wind(seed),
+    shoals: [Shoal(); stop_count],
+    reserves: Reserves(),
+    ledger: Ledger(flocks.sum(flock => flock.birds)),
+    flocks,
+    rng,
+  }
+
+  for _ in 0..year_days { world.live_day() }
+  world
+}
+
+pub fn World.birds(self) -> Size { @flocks.sum(flock => flock.birds) }
+
+pub fn World.toggle_reserve(edit self, stop: Stop) { @reserves.toggle(stop) }
+
+pub fn World.live_day(edit self) {
+  @wind.pass_day()
+  for stop in Stop.all {
+    @shoals[Int(stop)].pass_day(bloom_growth(@atlas, stop, @date), @reserves.covers(stop))
+  }
+
+  catches = arrays.map(@shoals, shoal => shoal.catch_rate())
+  around = Surroundings { date: @date, atlas: @atlas, wind: @wind, catches }
+  for at in 0..@flocks.size {
+    invariant @flocks.sum(flock => flock.birds) == @ledger.balance()
+    invariant @ledger.years.size == @date.year
+
+    if @flocks[at].birds == 0 { continue }
+    report = @flocks[at].live_day(around, edit @shoals, edit @rng)
+    @ledger.record(report.chicks, report.losses)
+  }
+
+  @date = @date.next()
+  @reserves.end_day(@date.day == 0)
+  if @date.day == 0 { @ledger.close_year(@flocks.sum(flock => flock.birds)) }
+}

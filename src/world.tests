@@ -1,0 +1,80 @@
+fn after_years(years: Int, seed: u32, protected: [Stop]) -> World {
+  var world = World(seed)
+  for stop in protected { world.toggle_reserve(stop) }
+  for _ in 0..years * year_days { world.live_day() }
+  world
+}
+
+test "on every globe, the terns thrive before the blooms have moved" (seed: u32) {
+  world = World(seed)
+  expect world.date == Date { year: 1, day: 0 }
+  expect world.ledger.years[0].chicks > 0 and world.birds() > world.ledger.founders * 9 / 10
+}
+
+test "with no reserves the chain comes apart, and three good ones hold it together" {
+  set_time_limit(120s)
+  start = World(2).birds()
+  expect after_years(25, 2, []).birds() < start / 2
+  expect after_years(25, 2, [:drift, :halcyon, :lantern]).birds() > start * 3 / 4
+}
+
+test "a globe has the same weather whatever is protected" {
+  open = after_years(3, 1, [])
+  guarded = after_years(3, 1, [:fathom, :jade])
+  expect open.birds() != guarded.birds()
+  expect Stop.all.all(
+    stop => open.wind.tailwind(stop, :north) == guarded.wind.tailwind(stop, :north)
+  )
+}
+
+test "a reserve can be moved once New Year has come" {
+  var world = World(1)
+  world.toggle_reserve(:jade)
+  for _ in 0..year_days - 1 { world.live_day() }
+  expect world.toggle_reserve(:jade) fails :fixed_until_new_year
+  world.live_day()
+  expect world.toggle_reserve(:jade) succeeds
+}
+
+// Twelve flocks share the stops, and this watches them from outside.
+test "however reserves are moved, each census is a true count, and fat comes only from food" (
+  seed: u32,
+  moves: [Stop; 6],
+) {
+  set_time_limit(120s)
+  var world = World(seed), last_count = world.birds()
+  for stop in moves {
+    _ = world.toggle_reserve(stop) catch _ {}  // A refusal is one of the things to try.
+    for _ in 0..year_days / 3 {
+      before = copy world
+      world.live_day()
+      for place in Stop.all {
+        expect fat_gained(before, world, place) <= food_eaten(before, world, place)
+      }
+
+      if world.date.day != 0 { continue }
+
+      census = world.ledger.years[world.date.year - 1]
+      expect census.birds == world.birds()
+      expect census.birds == last_count + census.chicks - census.losses.total()
+      last_count = census.birds
+    }
+  }
+}
+
+fn food_eaten(before: World, after: World, stop: Stop) -> Int {
+  var uneaten = copy before.shoals[Int(stop)]
+  uneaten.pass_day(bloom_growth(before.atlas, stop, before.date), before.reserves.covers(stop))
+  uneaten.stock - after.shoals[Int(stop)].stock
+}
+
+fn fat_gained(before: World, after: World, stop: Stop) -> Int {
+  var gained = 0
+  for at, flock in before.flocks {
+    if flock.activity is :resting(stay) and stay.stop == stop {
+      gained += max(after.flocks[at].fat - flock.fat, 0) * flock.birds
+    }
+  }
+
+  gained
+}
