@@ -7,6 +7,7 @@ import ./census { Ledger }
 import ./flock { Flock, Surroundings }
 import ./food { Shoal, bloom_growth }
 import ./reserves { Reserves }
+import ./survey { Survey }
 import ./wind { Wind }
 
 pub const flock_count = 12
@@ -21,6 +22,7 @@ pub type World {
   // A flock that dies out stays in the list, with no birds.
   pub readonly flocks: List<Flock>,
   pub readonly ledger: Ledger,
+  pub readonly survey: Survey,
   rng: random.Rng,
 }
   // The ledger accounts for every bird in the flocks, on every day.
@@ -41,6 +43,7 @@ pub fn World.new(seed: u32) -> World {
     shoals: [Shoal(); stop_count],
     reserves: Reserves(),
     ledger: Ledger(flocks.sum(flock => flock.birds)),
+    survey: Survey(),
     flocks,
     rng,
   }
@@ -70,6 +73,7 @@ pub fn World.live_day(edit self) {
     @ledger.record(report.chicks, report.losses)
   }
 
+  @survey.observe(@atlas, @date, @flocks, catches)
   @date = @date.next()
   @reserves.end_day(@date.day == 0)
   if @date.day == 0 { @ledger.close_year(@flocks.sum(flock => flock.birds)) }

@@ -1,0 +1,51 @@
+import ./world { World }
+
+test "the survey agrees with a diary of every landing" {
+  var world = World(each(1, 5))
+  for _ in 0..11 * year_days { world.live_day() }
+
+  var diary = List<Landing>()
+  for _ in 0..year_days {
+    before = copy world
+    world.live_day()
+    for at, flock in world.flocks {
+      if before.flocks[at].activity is :flying(leg)
+          and flock.activity is :resting(_)
+          and flock.birds > 0 {
+        diary.push(Landing {
+          date: before.date,
+          stop: leg.prospect.stop,
+          heading: leg.heading,
+          birds: flock.birds,
+        })
+      }
+    }
+  }
+
+  expect diary.size > 50 and world.survey.landings == diary
+  for stop in Stop.all {
+    landed = diary.filter(landing => landing.stop == stop and landing.heading is :north)
+    passage = world.survey.passage(stop, :north, 12) else {
+      expect landed.is_empty()
+      continue
+    }
+
+    birds = landed.sum(landing => landing.birds)
+    mean_day = F64(landed.sum(landing => landing.birds * landing.date.day)) / F64(birds)
+    expect passage.birds == birds
+    expect (F64(passage.days_late + world.atlas.peak_day(stop, :north, 12)) - mean_day).abs() <= 0.5
+  }
+}
+
+test "the latest passage is last year's until this year's birds have come, or are overdue" {
+  var world = World(1)
+  expect world.survey.latest(:aurora, :north, world.date)?.year == 0
+  expect world.survey.latest(:aurora, :north, Date { year: 1, day: 300 }) is none
+  for _ in 0..180 { world.live_day() }
+  expect world.survey.latest(:aurora, :north, world.date)?.year == 1
+}
+
+expect journey_year(Date { year: 3, day: 20 }, :south) == 2
+expect journey_year(Date { year: 3, day: 300 }, :south) == 3
+expect journey_year(Date { year: 3, day: 70 }, :north) == 3
+expect journey_year(Date { year: 0, day: 20 }, :south) is none
