@@ -1,5 +1,6 @@
 // The state of the interface, and what the player can do to it. It knows nothing of the screen.
-import ./calendar { Date }
+import ./atlas { Stop }
+import ./world { World }
 
 // At each pace, so many days pass on each beat of a timer.
 pub table Pace | beat: Duration | days: Int {
@@ -10,15 +11,41 @@ pub table Pace | beat: Duration | days: Int {
 }
 
 pub data App {
-  date: Date = Date { year: 1, day: 0 },
+  world: World,
+  stop: Stop = :aurora,
   pace: Pace = :steady,
   is_running: Bool = false,
+  // Why the last key did nothing, or empty.
+  notice: Text = "",
 }
+
+pub fn App.new(seed: u32) -> App { App { world: World(seed) } }
 
 pub fn App.change_pace(edit self, steps: Int) {
   if Pace.all.get(Int(@pace) + steps) is some(pace) { @pace = pace }
 }
 
+pub fn App.move_selection(edit self, steps: Int) {
+  @stop = Stop.all[(Int(@stop) + steps).floor_mod(Stop.all.size)]
+}
+
+pub fn App.toggle_reserve(edit self) {
+  @world.toggle_reserve(@stop) catch refusal {
+    @notice = match refusal {
+      :none_left => "All three reserves are in use. Lift one first."
+      :fixed_until_new_year => "The reserve at {@stop.title} stays until New Year."
+    }
+  }
+}
+
 pub fn App.beat(edit self) {
-  for _ in 0..@pace.days { @date = @date.next() }
+  for _ in 0..@pace.days { @world.live_day() }
+}
+
+pub fn App.skip_to_new_year(edit self) {
+  @is_running = false
+  loop {
+    @world.live_day()
+    if @world.date.day == 0 { return }
+  }
 }

@@ -10,7 +10,11 @@ import ./app { App }
 import ./view
 
 // Protect feeding stops along a seabird migration.
-data Options is cli.Cli {}
+data Options {
+  seed: u32?,  // play globe number N, and not a random one
+}
+
+Options is cli.Cli { seed as "--seed N" }
 
 // How long the program has to finish after a signal such as SIGTERM.
 const time_to_stop = 5s
@@ -29,8 +33,8 @@ fn run_on_screen(edit app: App) -> ui.Ending {
 }
 
 fn main() -> u8 {
-  _ = cli.read<Options>("two-summers") catch e { return cli.report(e) }
-  var app = App {}
+  options = cli.read<Options>("two-summers") catch e { return cli.report(e) }
+  var app = App(options.seed else u32(Random.below(100_000)))
   ending = run_on_screen(edit app) catch e {
     return io.report(1, "two-summers: can't use the terminal: {e}")
   }

@@ -1,20 +1,144 @@
 // What the screen shows, and what each key does.
 import extra/term_ui as ui
+import extra/tui { Frame }
 import ./app { App }
+import ./atlas { Heading, Stop }
 import ./calendar { day_text }
+import ./chart
+import ./ink
+import ./reserves { max_reserves }
+import ./world { World }
+
+const min_columns = 80
+const min_rows = 24
+
+// The rows above and below the page.
+const header_rows = 2
+const footer_rows = 4
 
 // This runs again after every key or timer, so the state changes only inside a handler.
 pub fn show(edit app: App) {
+  ui.intercept_keys(_ => {
+    app.notice.clear()
+    false
+  })
+
   handle_keys(edit app)
   if app.is_running and ui.every("days", app.pace.beat) { app.beat() }
-
-  pace = if app.is_running { app.pace.name } else { "paused" }
-  ui.label("Year {app.date.year}  {day_text(app.date.day)}  {pace}")
+  ui.canvas((edit frame) => draw(edit frame, app))
 }
 
+fn is_typed(char: Char) -> Bool { ui.is_pressed(:char(char)) }
+
 fn handle_keys(edit app: App) {
-  if ui.is_pressed(:char(' ')) { app.is_running = not app.is_running }
-  if ui.is_pressed(:char('+')) or ui.is_pressed(:char('=')) { app.change_pace(1) }
-  if ui.is_pressed(:char('-')) { app.change_pace(-1) }
-  if ui.is_pressed(:char('q')) { ui.quit() }
+  if ui.is_pressed(:up) or is_typed('k') { app.move_selection(-1) }
+  if ui.is_pressed(:down) or is_typed('j') { app.move_selection(1) }
+  if ui.is_pressed(:enter) or is_typed('p') { app.toggle_reserve() }
+  if is_typed(' ') { app.is_running = not app.is_running }
+  if is_typed('+') or is_typed('=') { app.change_pace(1) }
+  if is_typed('-') { app.change_pace(-1) }
+  if is_typed('n') { app.skip_to_new_year() }
+  if is_typed('q') { ui.quit() }
+}
+
+fn draw(edit frame: Frame, app: App) {
+  for row in 0..frame.rows { ink.fill_row(edit frame, row, ink.night) }
+  if frame.columns < min_columns or frame.rows < min_rows {
+    frame.put(0, 0, "The game needs {min_columns} by {min_rows}.", ink.style(ink.white))
+    frame.put(0, 1, "Enlarge the window, or press q.", ink.style(ink.gray))
+    return
+  }
+
+  draw_header(edit frame, app)
+  var page = ink.blank(frame.columns, frame.rows - header_rows - footer_rows)
+  chart.draw(edit page, app.world, app.stop)
+  frame.put_frame(0, header_rows, page)
+
+  describe_stop(edit frame, frame.rows - footer_rows, app.world, app.stop)
+  draw_keys(edit frame, app)
+}
+
+fn draw_header(edit frame: Frame, app: App) {
+  world = app.world
+  spare = world.reserves.spare()
+  ink.fill_row(edit frame, 0, ink.band)
+  frame.put_row(1, 0, [
+    ink.run("Two Summers a Year   ", ink.green, ink.band),
+    ink.run(
+      "Year {world.date.year}  {day_text(world.date.day).pad_start(6)}   ",
+      ink.white,
+      ink.band,
+    ),
+    ink.run("{world.birds().with_commas()} terns   ", ink.white, ink.band),
+    ink.run("◆".repeat(max_reserves - spare) + "◇".repeat(spare), ink.gold, ink.band),
+  ])
+  pace = if app.is_running { app.pace.name } else { "paused" }
+  frame.put(
+    frame.columns - pace.size - 1,
+    0,
+    pace,
+    ink.style(if app.is_running { ink.gray } else { ink.gold }, ink.band),
+  )
+}
+
+// Takes three rows.
+fn describe_stop(edit frame: Frame, row: Int, world: World, stop: Stop) {
+  protection = match world.reserves.standing(stop) {
+    none => "open to the fleets"
+    some(:new) => "a new reserve"
+    some(:fixed) => "a reserve until New Year"
+    some(:movable) => "a reserve, free to move"
+  }
+
+  shift = world.atlas.peak_tenths(stop, :north, world.date.year)
+    - world.atlas.peak_tenths(stop, :north, world.date.year + 1)
+  frame.put_row(1, row, [
+    ink.run(stop.title, if world.reserves.covers(stop) { ink.gold } else { ink.white }),
+    ink.run(
+      ": {protection}. Next year it blooms {shift / 10}.{shift % 10} days earlier.",
+      ink.gray,
+    ),
+  ])
+
+  var line = row + 1
+  for heading in Heading.all {
+    if not heading.calls_at(stop) { continue }
+    frame.put_row(1, line, passage_runs(world, stop, heading))
+    line += 1
+  }
+}
+
+fn passage_runs(world: World, stop: Stop, heading: Heading) -> List<tui.Run> {
+  passage = world.survey.latest(stop, heading, world.date)
+  peak = world.atlas.peak_day(stop, heading, passage?.year else world.date.year)
+  opening = ink.run("{ink.arrow(heading)} Peak {day_text(peak)}. ", ink.gray)
+  came = passage else return [opening, ink.run("No {heading.name}bound birds came.", ink.gray)]
+  fare = ink.fare(came.catch_rate)
+  timing = "{came.days_late.abs().with_noun("day", "days")} {if came.days_late < 0 { "before" } else { "after" }} it"
+  [
+    opening,
+    ink.run("{came.birds.with_commas()} landed {timing} in year {came.year}: ", ink.gray),
+    ink.run("{fare.name} fishing.", fare.color),
+  ]
+}
+
+fn draw_keys(edit frame: Frame, app: App) {
+  row = frame.rows - 1
+  ink.fill_row(edit frame, row, ink.band)
+  if not app.notice.is_empty() {
+    return frame.put(1, row, app.notice, ink.style(ink.orange, ink.band))
+  }
+
+  keys = [
+    ("↑↓", "choose"),
+    ("Enter", if app.world.reserves.covers(app.stop) { "lift" } else { "protect" }),
+    ("Space", if app.is_running { "pause" } else { "run" }),
+    ("+-", "pace"),
+    ("n", "New Year"),
+    ("q", "quit"),
+  ]
+  frame.put_row(1, row, keys.flat_map(((key, action)) => [
+    ink.run(key, ink.white, ink.band),
+    ink.run(" {action}  ", ink.gray, ink.band),
+  ]))
 }

@@ -3,7 +3,7 @@
 type Player { app: App, session: ui.Session }
 
 fn Player.new(size: (Int, Int) = (80, 24)) -> Player {
-  Player { app: App {}, session: ui.Session.new(size) }
+  Player { app: App(1), session: ui.Session.new(size) }
 }
 
 // Types these keys, and returns the text on the screen.
@@ -22,13 +22,18 @@ fn Player.wait(edit self, beats: Int) -> Text {
   @press("")
 }
 
+fn Player.sees(edit self, text: Str) -> Bool { @press("").contains(text) }
+
+const up = "\x1b[A"
+const down = "\x1b[B"
+
 test "the days pass only while the game runs" {
   var player = Player()
-  expect player.wait(5).contains("Year 1  1 Jan  paused")
+  expect player.wait(5).contains("Year 1   1 Jan") and player.sees("paused")
   _ = player.press(" ")
-  expect player.wait(5).contains("Year 1  6 Jan  steady")
+  expect player.wait(5).contains("Year 1   6 Jan") and player.sees("steady")
   _ = player.press(" ")
-  expect player.wait(5).contains("Year 1  6 Jan  paused")
+  expect player.wait(5).contains("Year 1   6 Jan") and player.sees("paused")
 }
 
 test "+ and - change the pace, and stop at each end" {
@@ -36,4 +41,31 @@ test "+ and - change the pace, and stop at each end" {
   expect player.press(" ---").contains("slow")
   expect player.press("+=++").contains("racing")
   expect player.wait(2).contains("13 Jan")
+}
+
+test "n skips to New Year and pauses" {
+  var player = Player()
+  expect player.press(" nn").contains("Year 3   1 Jan") and player.sees("paused")
+}
+
+test "the arrows choose a stop, and go around the ends" {
+  var player = Player()
+  expect player.press(up).contains("Nether Ice: open to the fleets")
+  expect player.press("{down}jjk").contains("Bramble Bank: open to the fleets")
+}
+
+test "Enter protects a stop, and says why when it can't" {
+  var player = Player()
+  expect player.press("j\r").contains("Bramble Bank: a new reserve") and player.sees("◆◇◇")
+  expect player.press("jpjpjp").contains("All three reserves are in use") and player.sees("◆◆◆")
+  expect not player.press("k ").contains("All three")
+  _ = player.wait(1)
+  expect player.press("\r").contains("The reserve at Drift Sound stays until New Year")
+  expect player.press("n").contains("Drift Sound: a reserve, free to move")
+  expect player.press("\r").contains("Drift Sound: open to the fleets") and player.sees("◆◆◇")
+}
+
+test "a window that's too small says so" {
+  var player = Player(each((79, 24), (80, 23), (30, 2)))
+  expect player.sees("The game needs 80 by 24")
 }

@@ -1,0 +1,135 @@
+// The chart of arrivals against blooms: a row for each stop, across the last twelve months.
+import extra/tui { Color, Frame }
+import ./atlas { Heading, Stop, stop_count }
+import ./calendar { months, year_days }
+import ./food { Catch }
+import ./ink
+import ./survey { Passage }
+import ./world { World }
+
+// The chart needs this many columns, at two for each month.
+pub const min_columns = 43
+
+// A wide chart has room for whole names.
+data Layout { is_wide: Bool, left: Int, width: Int, row_height: Int }
+
+fn Layout.new(frame: Frame) -> Layout {
+  is_wide = frame.columns >= 70
+  left = if is_wide { 16 } else { 11 }
+  room = frame.columns - left - if is_wide { 15 } else { 8 }
+  Layout {
+    is_wide,
+    left,
+    width: room / 12 * 12,
+    row_height: if frame.rows >= 2 * stop_count + 4 { 2 } else { 1 },
+  }
+}
+
+fn Layout.cell_of(self, day: Int) -> Int { day * @width / year_days }
+
+fn Layout.figures_column(self, heading: Heading) -> Int {
+  @left + @width + Int(heading) * if @is_wide { 7 } else { 4 }
+}
+
+pub fn draw(edit frame: Frame, world: World, selected: Stop) {
+  layout = Layout(frame)
+  month_width = layout.width / 12
+  for at, month in months {
+    label = month.first_bytes(if month_width > 3 { 3 } else { 1 })
+    frame.put(layout.left + at * month_width, 0, label, ink.style(ink.gray))
+  }
+
+  for heading in Heading.all {
+    title = if layout.is_wide { " late {ink.arrow(heading)}" } else { "   {ink.arrow(heading)}" }
+    frame.put(layout.figures_column(heading), 0, title, ink.style(ink.gray))
+  }
+
+  for stop in Stop.all { draw_stop(edit frame, layout, world, stop, stop == selected) }
+
+  below = 1 + stop_count * layout.row_height
+  frame.put(layout.left + layout.cell_of(world.date.day) - 6, below, "today ╵", ink.style(ink.gray))
+  frame.put_row(1, below + 1, [
+    ink.run("▂▅▂", ink.green),
+    ink.run(" food  ", ink.gray),
+    ink.run("▲▼", ink.white),
+    ink.run(" landed, fed well ", ink.gray),
+    ink.run("△▽", ink.red),
+    ink.run(" hungry", ink.gray),
+  ])
+  frame.put(1, below + 2, "+12 days after the peak  (12) no one came", ink.style(ink.gray))
+}
+
+fn draw_stop(edit frame: Frame, layout: Layout, world: World, stop: Stop, is_selected: Bool) {
+  row = 1 + Int(stop) * layout.row_height
+  background = if is_selected { ink.band } else { ink.night }
+  for line in 0..layout.row_height { ink.fill_row(edit frame, row + line, background) }
+
+  is_protected = world.reserves.covers(stop)
+  name = if layout.is_wide { stop.title } else { stop.title.cut(' ').0 }
+  label = "{if is_selected { "›" } else { " " }}{if is_protected { "◆" } else { " " }} {name}"
+  frame.put(0, row, label, ink.style(if is_protected { ink.gold } else { ink.white }, background))
+
+  fishing = world.survey.fishing[Int(stop)]
+  for cell in 0..layout.width {
+    height = bloom_height(fishing[(2 * cell + 1) * year_days / (2 * layout.width)])
+    glyph = if height > 0 { ink.eighths(height) } else { "▁" }
+    frame.put(layout.left + cell, row, glyph, ink.style(bloom_color(height), background))
+  }
+
+  for heading in Heading.all {
+    if not heading.calls_at(stop) { continue }
+    passage = world.survey.latest(stop, heading, world.date)
+    frame.put_row(layout.figures_column(heading), row, [
+      lateness(world, stop, heading, passage, layout, background),
+    ])
+  }
+
+  // On a tall chart the landings go under the blooms, and otherwise over them.
+  for landing in world.survey.landings {
+    if landing.stop != stop { continue }
+    met = fishing[landing.date.day]
+    fare = ink.fare(met)
+    glyph = if fare is :good {
+      ink.arrow(landing.heading)
+    } else if landing.heading is :north {
+      "△"
+    } else {
+      "▽"
+    }
+
+    is_on_bloom = layout.row_height == 1 and fare is :good
+    style = ink.style(fare.color, if is_on_bloom { bloom_color(1) } else { background })
+    frame.put(
+      layout.left + layout.cell_of(landing.date.day),
+      row + layout.row_height - 1,
+      glyph,
+      style,
+    )
+  }
+}
+
+// In eighths of a cell. The fishing between blooms is 0, and the very best fills the cell.
+fn bloom_height(catch_rate: Catch) -> Int { (catch_rate - 200) / 50 }
+
+fn bloom_color(height: Int) -> Color {
+  if height <= 0 { return ink.band }
+  :rgb(u8(22 + 7 * height), u8(72 + 17 * height), u8(76 + 10 * height))
+}
+
+// How late the birds were for a bloom. If none came, it's how late their timetable would make them.
+fn lateness(
+  world: World,
+  stop: Stop,
+  heading: Heading,
+  passage: Passage?,
+  layout: Layout,
+  background: Color,
+) -> tui.Run {
+  width = if layout.is_wide { 7 } else { 4 }
+  came = passage else {
+    days = heading.due_day(stop) - world.atlas.peak_day(stop, heading, world.date.year)
+    return ink.run("({days})".pad_start(width), ink.slate, background)
+  }
+
+  ink.run(ink.signed(came.days_late).pad_start(width), ink.fare(came.catch_rate).color, background)
+}
