@@ -10,8 +10,14 @@ pub table Pace | beat: Duration | days: Int {
   racing       | 50ms           | 6
 }
 
+pub table Page | title: Str {
+  globe        | "Globe"
+  chart        | "Chart"
+}
+
 pub data App {
   world: World,
+  page: Page = :globe,
   stop: Stop = :aurora,
   pace: Pace = :steady,
   is_running: Bool = false,
@@ -23,6 +29,10 @@ pub fn App.new(seed: u32) -> App { App { world: World(seed) } }
 
 pub fn App.change_pace(edit self, steps: Int) {
   if Pace.all.get(Int(@pace) + steps) is some(pace) { @pace = pace }
+}
+
+pub fn App.turn_page(edit self, steps: Int) {
+  @page = Page.all[(Int(@page) + steps).floor_mod(Page.all.size)]
 }
 
 pub fn App.move_selection(edit self, steps: Int) {

@@ -1,6 +1,7 @@
 // The invented globe: where its feeding stops lie, and when their food blooms.
 import arrays
 import random
+import shading
 
 // The stops lie in eight bands from north to south. The first and the last band hold the two summer
 // homes, and each of the others has a stop off the western coast (-1) and the eastern coast (1).
@@ -115,6 +116,17 @@ fn invent_warming(stop: Stop, edit rng: random.Rng) -> Warming {
 fn mid_ocean(meander: F64, latitude: F64) -> F64 { meander * (2.4 * latitude).to_radians().sin() }
 
 pub fn Atlas.place(self, stop: Stop) -> Place { @sites[Int(stop)].place }
+
+// Whether a place is on land. The continents keep clear of the flyways, and affect nothing.
+pub fn Atlas.is_land(self, place: Place) -> Bool {
+  across =
+    (place.longitude - mid_ocean(@meander, place.latitude)) * place.latitude.to_radians().cos()
+  at = shading.vec2(F32(across / 16.0 + F64(@seed % 997)), F32(place.latitude / 16.0))
+  roughness = F64(shading.noise(at) + 0.5 * shading.noise(at.scale(2.3))) / 1.5
+  across.abs() > 23.0
+    and across.abs() < 110.0 * roughness + 8.0
+    and across.abs() > 52.0 - 44.0 * roughness
+}
 
 pub fn Atlas.distance(self, from: Stop, to: Stop) -> Distance { @distances[Int(from)][Int(to)] }
 

@@ -29,3 +29,8 @@ test "every globe's stops lie apart, in bands from north to south" (seed: u32) {
 test "a seed always makes the same globe, and another seed a different one" {
   expect Atlas(7) == Atlas(7) and Atlas(7).distances != Atlas(8).distances
 }
+
+test "every stop is at sea" (seed: u32) {
+  atlas = Atlas(seed)
+  expect Stop.all.all(stop => not atlas.is_land(atlas.place(stop)))
+}

@@ -1,7 +1,7 @@
 // The chart of arrivals against blooms: a row for each stop, across the last twelve months.
 import extra/tui { Color, Frame }
 import ./atlas { Heading, Stop, stop_count }
-import ./calendar { months, year_days }
+import ./calendar { days_after, months, year_days }
 import ./food { Catch }
 import ./ink
 import ./survey { Passage }
@@ -56,7 +56,7 @@ pub fn draw(edit frame: Frame, world: World, selected: Stop) {
     ink.run("△▽", ink.red),
     ink.run(" hungry", ink.gray),
   ])
-  frame.put(1, below + 2, "+12 days after the peak  (12) no one came", ink.style(ink.gray))
+  frame.put(1, below + 2, "+12 days after the peak  ~12 if any came", ink.style(ink.gray))
 }
 
 fn draw_stop(edit frame: Frame, layout: Layout, world: World, stop: Stop, is_selected: Bool) {
@@ -127,8 +127,8 @@ fn lateness(
 ) -> tui.Run {
   width = if layout.is_wide { 7 } else { 4 }
   came = passage else {
-    days = heading.due_day(stop) - world.atlas.peak_day(stop, heading, world.date.year)
-    return ink.run("({days})".pad_start(width), ink.slate, background)
+    days = days_after(world.atlas.peak_day(stop, heading, world.date.year), heading.due_day(stop))
+    return ink.run("~{days}".pad_start(width), ink.slate, background)
   }
 
   ink.run(ink.signed(came.days_late).pad_start(width), ink.fare(came.catch_rate).color, background)

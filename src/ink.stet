@@ -8,7 +8,7 @@ pub const night: Color = :rgb(10, 14, 26)
 pub const band: Color = :rgb(32, 42, 66)
 pub const white: Color = :rgb(232, 238, 246)
 pub const gray: Color = :rgb(132, 146, 170)
-pub const slate: Color = :rgb(66, 80, 108)
+pub const slate: Color = :rgb(88, 102, 132)
 pub const green: Color = :rgb(74, 204, 146)
 pub const gold: Color = :rgb(255, 208, 84)
 pub const orange: Color = :rgb(255, 158, 72)

@@ -1,10 +1,11 @@
 // What the screen shows, and what each key does.
 import extra/term_ui as ui
 import extra/tui { Frame }
-import ./app { App }
+import ./app { App, Page }
 import ./atlas { Heading, Stop }
 import ./calendar { day_text }
 import ./chart
+import ./globe
 import ./ink
 import ./reserves { max_reserves }
 import ./world { World }
@@ -33,6 +34,12 @@ fn is_typed(char: Char) -> Bool { ui.is_pressed(:char(char)) }
 fn handle_keys(edit app: App) {
   if ui.is_pressed(:up) or is_typed('k') { app.move_selection(-1) }
   if ui.is_pressed(:down) or is_typed('j') { app.move_selection(1) }
+  if ui.is_pressed(:left) { app.turn_page(-1) }
+  if ui.is_pressed(:right) or ui.is_pressed(:tab) { app.turn_page(1) }
+  for at, page in Page.all {
+    if is_typed(Char(u8('1' + at))) { app.page = page }
+  }
+
   if ui.is_pressed(:enter) or is_typed('p') { app.toggle_reserve() }
   if is_typed(' ') { app.is_running = not app.is_running }
   if is_typed('+') or is_typed('=') { app.change_pace(1) }
@@ -50,12 +57,43 @@ fn draw(edit frame: Frame, app: App) {
   }
 
   draw_header(edit frame, app)
+  draw_tabs(edit frame, app)
   var page = ink.blank(frame.columns, frame.rows - header_rows - footer_rows)
-  chart.draw(edit page, app.world, app.stop)
+  match app.page {
+    :globe => draw_globe_and_chart(edit page, app)
+    :chart => chart.draw(edit page, app.world, app.stop)
+  }
+
   frame.put_frame(0, header_rows, page)
 
   describe_stop(edit frame, frame.rows - footer_rows, app.world, app.stop)
   draw_keys(edit frame, app)
+}
+
+// A cell is about twice as tall as it's wide.
+fn draw_globe_and_chart(edit page: Frame, app: App) {
+  globe_rows = min(page.rows, (page.columns - chart.min_columns - 1) / 2)
+  var left = ink.blank(2 * globe_rows, globe_rows)
+  globe.draw(edit left, app.world, app.stop)
+  page.put_frame(0, (page.rows - globe_rows) / 2, left)
+
+  var right = ink.blank(page.columns - left.columns, page.rows)
+  chart.draw(edit right, app.world, app.stop)
+  page.put_frame(left.columns, 0, right)
+}
+
+fn draw_tabs(edit frame: Frame, app: App) {
+  frame.put_row(0, 1, Page.all.map(page => {
+    number = Int(page) + 1
+    if page == app.page {
+      ink.run("[{number} {page.title}]", ink.white)
+    } else {
+      ink.run(" {number} {page.title} ", ink.gray)
+    }
+  }))
+
+  label = "globe no. {app.world.atlas.seed}"
+  frame.put(frame.columns - label.size - 1, 1, label, ink.style(ink.slate))
 }
 
 fn draw_header(edit frame: Frame, app: App) {
@@ -133,7 +171,7 @@ fn draw_keys(edit frame: Frame, app: App) {
     ("↑↓", "choose"),
     ("Enter", if app.world.reserves.covers(app.stop) { "lift" } else { "protect" }),
     ("Space", if app.is_running { "pause" } else { "run" }),
-    ("+-", "pace"),
+    ("←→", "page"),
     ("n", "New Year"),
     ("q", "quit"),
   ]

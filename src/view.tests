@@ -69,3 +69,11 @@ test "a window that's too small says so" {
   var player = Player(each((79, 24), (80, 23), (30, 2)))
   expect player.sees("The game needs 80 by 24")
 }
+
+test "the digits, Tab and the arrows turn the pages" {
+  var player = Player()
+  expect player.sees("[1 Globe]")
+  expect player.press("2").contains("[2 Chart]") and player.sees("Jan Feb Mar")
+  expect player.press("\x1b[D").contains("[1 Globe]")
+  expect player.press("\t").contains("[2 Chart]")
+}
