@@ -13,6 +13,7 @@ pub table Pace | beat: Duration | days: Int {
 pub table Page | title: Str {
   globe        | "Globe"
   chart        | "Chart"
+  trend        | "Trend"
 }
 
 pub data App {

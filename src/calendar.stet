@@ -3,6 +3,9 @@
 pub const month_days = 30
 pub const year_days = 360
 
+// The player is warden from year 1 to this year.
+pub const term_years = 25
+
 pub const months: [Str; 12] = [
   "Jan", "Feb", "Mar", "Apr", "May", "Jun", "Jul", "Aug", "Sep", "Oct", "Nov", "Dec",
 ]

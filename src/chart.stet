@@ -89,16 +89,9 @@ fn draw_stop(edit frame: Frame, layout: Layout, world: World, stop: Stop, is_sel
     if landing.stop != stop { continue }
     met = fishing[landing.date.day]
     fare = ink.fare(met)
-    glyph = if fare is :good {
-      ink.arrow(landing.heading)
-    } else if landing.heading is :north {
-      "△"
-    } else {
-      "▽"
-    }
-
+    glyph = ink.landing(landing.heading, met)
     is_on_bloom = layout.row_height == 1 and fare is :good
-    style = ink.style(fare.color, if is_on_bloom { bloom_color(1) } else { background })
+    style = ink.style(fare.color, if is_on_bloom { ink.deep_green } else { background })
     frame.put(
       layout.left + layout.cell_of(landing.date.day),
       row + layout.row_height - 1,

@@ -1,6 +1,7 @@
 // The colors and small marks that every page shares.
 import extra/tui { Color, Frame, Run, Style }
 import ./atlas { Heading }
+import ./calendar { term_years }
 import ./flock { upkeep }
 import ./food { Catch }
 
@@ -10,6 +11,7 @@ pub const white: Color = :rgb(232, 238, 246)
 pub const gray: Color = :rgb(132, 146, 170)
 pub const slate: Color = :rgb(88, 102, 132)
 pub const green: Color = :rgb(74, 204, 146)
+pub const deep_green: Color = :rgb(29, 89, 86)
 pub const gold: Color = :rgb(255, 208, 84)
 pub const orange: Color = :rgb(255, 158, 72)
 pub const red: Color = :rgb(255, 92, 104)
@@ -52,6 +54,11 @@ pub fn fare(catch_rate: Catch) -> Fare {
   }
 }
 
+// The arrow for birds that land, which is hollow if they go hungry.
+pub fn landing(heading: Heading, catch_rate: Catch) -> Str {
+  if fare(catch_rate) is :good { arrow(heading) } else if heading is :north { "△" } else { "▽" }
+}
+
 pub fn signed(number: Int) -> Text {
   if number > 0 { "+{number}" } else { "{number}" }
 }
@@ -61,5 +68,26 @@ pub fn eighths(height: Int) -> Str {
   [" ", "▁", "▂", "▃", "▄", "▅", "▆", "▇", "█"][height.clamp(0, 8)]
 }
 
+// The years along the bottom of a chart: the player's whole term, or as many of the latest years.
+pub data YearAxis { first: Size, left: Int, year_columns: Int }
+
+const axis_years = term_years + 2
+
+pub fn YearAxis.new(this_year: Size, left: Int, columns: Int) -> YearAxis {
+  require columns >= axis_years
+
+  YearAxis { first: max(this_year + 1 - axis_years, 0), left, year_columns: columns / axis_years }
+}
+
+pub fn YearAxis.column_of(self, year: Size) -> Int { @left + (year - @first) * @year_columns }
+
+pub fn YearAxis.draw(self, edit frame: Frame, row: Int) {
+  frame.put(@left - 5, row, "year", style(gray))
+  for year in @first..@first + axis_years {
+    if year % 5 == 0 { frame.put(@column_of(year), row, "{year}", style(gray)) }
+  }
+}
+
+expect YearAxis(26, 8, 60).column_of(26) == 60 and YearAxis(100, 8, 60).column_of(100) == 60
 expect fare(600) == :good and fare(300) == :thin and fare(200) == :poor
 expect signed(3) == "+3" and signed(0) == "0" and signed(-3) == "-3"

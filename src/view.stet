@@ -8,6 +8,7 @@ import ./chart
 import ./globe
 import ./ink
 import ./reserves { max_reserves }
+import ./trend
 import ./world { World }
 
 const min_columns = 80
@@ -62,6 +63,7 @@ fn draw(edit frame: Frame, app: App) {
   match app.page {
     :globe => draw_globe_and_chart(edit page, app)
     :chart => chart.draw(edit page, app.world, app.stop)
+    :trend => trend.draw(edit page, app.world, app.stop)
   }
 
   frame.put_frame(0, header_rows, page)
