@@ -10,16 +10,21 @@ pub table Pace | beat: Duration | days: Int {
   racing       | 50ms           | 6
 }
 
-pub table Page | title: Str {
-  globe        | "Globe"
-  chart        | "Chart"
-  trend        | "Trend"
+// What the arrows choose among on a page, and what the lines below it describe.
+pub type Subject = stop | flock
+
+pub table Page | title: Str | subject: Subject {
+  globe        | "Globe"    | :stop
+  chart        | "Chart"    | :stop
+  trend        | "Trend"    | :stop
+  flocks       | "Flocks"   | :flock
 }
 
 pub data App {
   world: World,
   page: Page = :globe,
   stop: Stop = :aurora,
+  flock: Size = 0,
   pace: Pace = :steady,
   is_running: Bool = false,
   // Why the last key did nothing, or empty.
@@ -37,10 +42,18 @@ pub fn App.turn_page(edit self, steps: Int) {
 }
 
 pub fn App.move_selection(edit self, steps: Int) {
-  @stop = Stop.all[(Int(@stop) + steps).floor_mod(Stop.all.size)]
+  match @page.subject {
+    :stop => @stop = Stop.all[(Int(@stop) + steps).floor_mod(Stop.all.size)]
+    :flock => @flock = (@flock + steps).floor_mod(@world.flocks.size)
+  }
 }
 
 pub fn App.toggle_reserve(edit self) {
+  if @page.subject is not :stop {
+    @notice = "Choose a stop on page 1, 2 or 3 to protect it."
+    return
+  }
+
   @world.toggle_reserve(@stop) catch refusal {
     @notice = match refusal {
       :none_left => "All three reserves are in use. Lift one first."

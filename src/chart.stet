@@ -1,7 +1,7 @@
 // The chart of arrivals against blooms: a row for each stop, across the last twelve months.
-import extra/tui { Color, Frame }
+import extra/tui { Color, Frame, Run }
 import ./atlas { Heading, Stop, stop_count }
-import ./calendar { days_after, months, year_days }
+import ./calendar { day_text, days_after, months, year_days }
 import ./food { Catch }
 import ./ink
 import ./survey { Passage }
@@ -117,7 +117,7 @@ fn lateness(
   passage: Passage?,
   layout: Layout,
   background: Color,
-) -> tui.Run {
+) -> Run {
   width = if layout.is_wide { 7 } else { 4 }
   came = passage else {
     days = days_after(world.atlas.peak_day(stop, heading, world.date.year), heading.due_day(stop))
@@ -125,4 +125,47 @@ fn lateness(
   }
 
   ink.run(ink.signed(came.days_late).pad_start(width), ink.fare(came.catch_rate).color, background)
+}
+
+// Up to three lines on one stop: its protection, and its latest passage each way.
+pub fn describe(world: World, stop: Stop) -> List<List<Run>> {
+  protection = match world.reserves.standing(stop) {
+    none => "open to the fleets"
+    some(:new) => "a new reserve"
+    some(:fixed) => "a reserve until New Year"
+    some(:movable) => "a reserve, free to move"
+  }
+
+  year = world.date.year
+  shift =
+    world.atlas.peak_tenths(stop, :north, year) - world.atlas.peak_tenths(stop, :north, year + 1)
+  var lines: List<List<Run>> = [
+    [
+      ink.run(stop.title, if world.reserves.covers(stop) { ink.gold } else { ink.white }),
+      ink.run(
+        ": {protection}. Next year it blooms {shift / 10}.{shift % 10} days earlier.",
+        ink.gray,
+      ),
+    ],
+  ]
+  for heading in Heading.all {
+    if heading.calls_at(stop) { lines.push(describe_passage(world, stop, heading)) }
+  }
+
+  lines
+}
+
+fn describe_passage(world: World, stop: Stop, heading: Heading) -> List<Run> {
+  passage = world.survey.latest(stop, heading, world.date)
+  peak = world.atlas.peak_day(stop, heading, passage?.year else world.date.year)
+  opening = ink.run("{ink.arrow(heading)} Peak {day_text(peak)}. ", ink.gray)
+  came = passage else return [opening, ink.run("No {heading.name}bound birds came.", ink.gray)]
+  fare = ink.fare(came.catch_rate)
+  gap = came.days_late.abs().with_noun("day", "days")
+  side = if came.days_late < 0 { "before" } else { "after" }
+  [
+    opening,
+    ink.run("{came.birds.with_commas()} landed {gap} {side} it in year {came.year}: ", ink.gray),
+    ink.run("{fare.name} fishing.", fare.color),
+  ]
 }

@@ -7,7 +7,7 @@ import shading { Rgb, rgb }
 import extra/tui { Color, Frame, Style }
 import ./atlas { Place, Stop }
 import ./calendar { Day, year_days }
-import ./flock { Flock, hungry_fat }
+import ./flock { Flock }
 import ./ink
 import ./world { World }
 
@@ -158,16 +158,6 @@ fn draw_wind(edit picture: Picture, world: World, stop: Stop) {
   picture.mark(column + side, row, if northward > 0 { "↑" } else { "↓" }, :rgb(130, 176, 220))
 }
 
-fn flock_color(flock: Flock) -> Color {
-  if flock.fat < hungry_fat {
-    ink.red
-  } else if flock.fat < 2 * hungry_fat {
-    ink.orange
-  } else {
-    ink.white
-  }
-}
-
 fn draw_flight(edit picture: Picture, world: World, flock: Flock) {
   :flying(leg) = flock.activity else return
   if flock.birds == 0 { return }
@@ -182,7 +172,7 @@ fn draw_flight(edit picture: Picture, world: World, flock: Flock) {
     y: from.y + (to.y - from.y) * done,
   })
 
-  picture.mark(column, row, ink.arrow(leg.heading), flock_color(flock))
+  picture.mark(column, row, ink.arrow(leg.heading), ink.condition(flock))
 }
 
 // The flocks that rest at a stop are one to three birds on its seaward side.
@@ -194,7 +184,7 @@ fn draw_resting(edit picture: Picture, world: World, stop: Stop) {
   (column, row) = picture.cell_of(project(world.atlas.place(stop)))
   seaward = if stop.coast < 0 { 1 } else { -1 }
   for step in 1..=resting.size.ceil_div(4) {
-    picture.mark(column + step * seaward, row, "v", flock_color(thinnest))
+    picture.mark(column + step * seaward, row, "v", ink.condition(thinnest))
   }
 }
 

@@ -2,7 +2,7 @@
 import extra/tui { Color, Frame, Run, Style }
 import ./atlas { Heading }
 import ./calendar { term_years }
-import ./flock { upkeep }
+import ./flock { Flock, hungry_fat, upkeep }
 import ./food { Catch }
 
 pub const night: Color = :rgb(10, 14, 26)
@@ -57,6 +57,11 @@ pub fn fare(catch_rate: Catch) -> Fare {
 // The arrow for birds that land, which is hollow if they go hungry.
 pub fn landing(heading: Heading, catch_rate: Catch) -> Str {
   if fare(catch_rate) is :good { arrow(heading) } else if heading is :north { "△" } else { "▽" }
+}
+
+// A flock's color, by how much fat it has left.
+pub fn condition(flock: Flock) -> Color {
+  if flock.fat < hungry_fat { red } else if flock.fat < 2 * hungry_fat { orange } else { white }
 }
 
 pub fn signed(number: Int) -> Text {

@@ -2,14 +2,13 @@
 import extra/term_ui as ui
 import extra/tui { Frame }
 import ./app { App, Page }
-import ./atlas { Heading, Stop }
 import ./calendar { day_text }
 import ./chart
 import ./globe
 import ./ink
 import ./reserves { max_reserves }
+import ./roster
 import ./trend
-import ./world { World }
 
 const min_columns = 80
 const min_rows = 24
@@ -64,11 +63,17 @@ fn draw(edit frame: Frame, app: App) {
     :globe => draw_globe_and_chart(edit page, app)
     :chart => chart.draw(edit page, app.world, app.stop)
     :trend => trend.draw(edit page, app.world, app.stop)
+    :flocks => roster.draw(edit page, app.world, app.flock)
   }
 
   frame.put_frame(0, header_rows, page)
 
-  describe_stop(edit frame, frame.rows - footer_rows, app.world, app.stop)
+  lines = match app.page.subject {
+    :stop => chart.describe(app.world, app.stop)
+    :flock => roster.describe(app.world, app.flock)
+  }
+
+  for at, runs in lines { frame.put_row(1, frame.rows - footer_rows + at, runs) }
   draw_keys(edit frame, app)
 }
 
@@ -119,47 +124,6 @@ fn draw_header(edit frame: Frame, app: App) {
     pace,
     ink.style(if app.is_running { ink.gray } else { ink.gold }, ink.band),
   )
-}
-
-// Takes three rows.
-fn describe_stop(edit frame: Frame, row: Int, world: World, stop: Stop) {
-  protection = match world.reserves.standing(stop) {
-    none => "open to the fleets"
-    some(:new) => "a new reserve"
-    some(:fixed) => "a reserve until New Year"
-    some(:movable) => "a reserve, free to move"
-  }
-
-  shift = world.atlas.peak_tenths(stop, :north, world.date.year)
-    - world.atlas.peak_tenths(stop, :north, world.date.year + 1)
-  frame.put_row(1, row, [
-    ink.run(stop.title, if world.reserves.covers(stop) { ink.gold } else { ink.white }),
-    ink.run(
-      ": {protection}. Next year it blooms {shift / 10}.{shift % 10} days earlier.",
-      ink.gray,
-    ),
-  ])
-
-  var line = row + 1
-  for heading in Heading.all {
-    if not heading.calls_at(stop) { continue }
-    frame.put_row(1, line, passage_runs(world, stop, heading))
-    line += 1
-  }
-}
-
-fn passage_runs(world: World, stop: Stop, heading: Heading) -> List<tui.Run> {
-  passage = world.survey.latest(stop, heading, world.date)
-  peak = world.atlas.peak_day(stop, heading, passage?.year else world.date.year)
-  opening = ink.run("{ink.arrow(heading)} Peak {day_text(peak)}. ", ink.gray)
-  came = passage else return [opening, ink.run("No {heading.name}bound birds came.", ink.gray)]
-  fare = ink.fare(came.catch_rate)
-  timing = "{came.days_late.abs().with_noun("day", "days")} {if came.days_late < 0 { "before" } else { "after" }} it"
-  [
-    opening,
-    ink.run("{came.birds.with_commas()} landed {timing} in year {came.year}: ", ink.gray),
-    ink.run("{fare.name} fishing.", fare.color),
-  ]
 }
 
 fn draw_keys(edit frame: Frame, app: App) {

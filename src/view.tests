@@ -77,3 +77,13 @@ test "the digits, Tab and the arrows turn the pages" {
   expect player.press("\x1b[D").contains("[1 Globe]")
   expect player.press("\t").contains("[2 Chart]")
 }
+
+test "the page of flocks says what each is doing, and the arrows choose a flock there" {
+  var player = Player()
+  expect player.press("4").count("at Nether Ice, staying for the summer") == 12
+  expect player.press("j").contains("Azure leaves the south on 26 Feb, and the north on 11 Aug")
+  expect player.press("\r").contains("Choose a stop") and player.sees("◇◇◇")
+  _ = player.press("++ ")
+  expect player.wait(10).contains(" g flight")
+  expect player.press("1").contains("Aurora Cape: open to the fleets")
+}
