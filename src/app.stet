@@ -10,18 +10,21 @@ pub table Pace | beat: Duration | days: Int {
   racing       | 50ms           | 6
 }
 
-// What the arrows choose among on a page, and what the lines below it describe.
-pub type Subject = stop | flock
+// What the lines below a page describe. The arrows choose among stops or flocks.
+pub type Subject = stop | flock | year
 
 pub table Page | title: Str | subject: Subject {
   globe        | "Globe"    | :stop
   chart        | "Chart"    | :stop
   trend        | "Trend"    | :stop
   flocks       | "Flocks"   | :flock
+  census       | "Census"   | :year
 }
 
 pub data App {
   world: World,
+  // The same globe under the same weather, where nothing is ever protected.
+  unprotected: World,
   page: Page = :globe,
   stop: Stop = :aurora,
   flock: Size = 0,
@@ -31,7 +34,10 @@ pub data App {
   notice: Text = "",
 }
 
-pub fn App.new(seed: u32) -> App { App { world: World(seed) } }
+pub fn App.new(seed: u32) -> App {
+  world = World(seed)
+  App { world, unprotected: world }
+}
 
 pub fn App.change_pace(edit self, steps: Int) {
   if Pace.all.get(Int(@pace) + steps) is some(pace) { @pace = pace }
@@ -45,6 +51,7 @@ pub fn App.move_selection(edit self, steps: Int) {
   match @page.subject {
     :stop => @stop = Stop.all[(Int(@stop) + steps).floor_mod(Stop.all.size)]
     :flock => @flock = (@flock + steps).floor_mod(@world.flocks.size)
+    :year => {}
   }
 }
 
@@ -62,14 +69,19 @@ pub fn App.toggle_reserve(edit self) {
   }
 }
 
+fn App.live_day(edit self) {
+  @world.live_day()
+  @unprotected.live_day()
+}
+
 pub fn App.beat(edit self) {
-  for _ in 0..@pace.days { @world.live_day() }
+  for _ in 0..@pace.days { @live_day() }
 }
 
 pub fn App.skip_to_new_year(edit self) {
   @is_running = false
   loop {
-    @world.live_day()
+    @live_day()
     if @world.date.day == 0 { return }
   }
 }

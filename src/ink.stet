@@ -11,7 +11,7 @@ pub const white: Color = :rgb(232, 238, 246)
 pub const gray: Color = :rgb(132, 146, 170)
 pub const slate: Color = :rgb(88, 102, 132)
 pub const green: Color = :rgb(74, 204, 146)
-pub const deep_green: Color = :rgb(29, 89, 86)
+pub const deep_green: Color = :rgb(30, 104, 92)
 pub const gold: Color = :rgb(255, 208, 84)
 pub const orange: Color = :rgb(255, 158, 72)
 pub const red: Color = :rgb(255, 92, 104)

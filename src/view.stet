@@ -6,6 +6,7 @@ import ./calendar { day_text }
 import ./chart
 import ./globe
 import ./ink
+import ./register
 import ./reserves { max_reserves }
 import ./roster
 import ./trend
@@ -64,6 +65,7 @@ fn draw(edit frame: Frame, app: App) {
     :chart => chart.draw(edit page, app.world, app.stop)
     :trend => trend.draw(edit page, app.world, app.stop)
     :flocks => roster.draw(edit page, app.world, app.flock)
+    :census => register.draw(edit page, app.world.ledger, app.unprotected.ledger)
   }
 
   frame.put_frame(0, header_rows, page)
@@ -71,6 +73,7 @@ fn draw(edit frame: Frame, app: App) {
   lines = match app.page.subject {
     :stop => chart.describe(app.world, app.stop)
     :flock => roster.describe(app.world, app.flock)
+    :year => register.describe(app.world.ledger, app.world.birds(), app.unprotected.birds())
   }
 
   for at, runs in lines { frame.put_row(1, frame.rows - footer_rows + at, runs) }

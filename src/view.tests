@@ -87,3 +87,25 @@ test "the page of flocks says what each is doing, and the arrows choose a flock 
   expect player.wait(10).contains(" g flight")
   expect player.press("1").contains("Aurora Cape: open to the fleets")
 }
+
+test "each row of the census adds up as it's shown, and starts from the row below" {
+  var player = Player(), rows = List<List<Int>>()
+  for line in player.press("jjjjjp5nnnnnnnnnnnn").lines()[3..16] {
+    words = line.words().list()
+    rows.push(words.last_items(7).map(word => word.to_int() else panic("{word} isn't a number")))
+  }
+
+  for at, row in rows {
+    expect row[0] == 12 - at and row[1..6].sum() == row[6]
+    if at > 0 { expect rows[at - 1][1] == row[6] }
+  }
+
+  expect rows[0][6] == player.app.world.birds()
+}
+
+test "a player who protects nothing gets just what the comparison shows" {
+  var player = Player()
+  _ = player.press("5nnnnnnnn")
+  expect player.sees("With no reserves there would be {player.app.world.birds().with_commas()}.")
+  expect player.app.world.ledger.years == player.app.unprotected.ledger.years
+}
