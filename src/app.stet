@@ -1,5 +1,6 @@
 // The state of the interface, and what the player can do to it. It knows nothing of the screen.
 import ./atlas { Stop }
+import ./calendar { Date, term_years }
 import ./world { World }
 
 // At each pace, so many days pass on each beat of a timer.
@@ -21,10 +22,14 @@ pub table Page | title: Str | subject: Subject {
   census       | "Census"   | :year
 }
 
+// A card covers the page, and no days pass while it's up.
+pub type Card = help | verdict
+
 pub data App {
   world: World,
   // The same globe under the same weather, where nothing is ever protected.
   unprotected: World,
+  card: Card? = :help,
   page: Page = :globe,
   stop: Stop = :aurora,
   flock: Size = 0,
@@ -69,19 +74,31 @@ pub fn App.toggle_reserve(edit self) {
   }
 }
 
+// Brings up the verdict when the term ends, or sooner if the last tern dies.
 fn App.live_day(edit self) {
+  had_terns = @world.birds() > 0
   @world.live_day()
   @unprotected.live_day()
+  ends_term = @world.date == Date { year: term_years + 1, day: 0 }
+  if had_terns and (ends_term or @world.birds() == 0) {
+    @card = :verdict
+    @page = :census
+    @is_running = false
+  }
 }
 
+pub fn App.is_playing(self) -> Bool { @is_running and @card is none }
+
 pub fn App.beat(edit self) {
-  for _ in 0..@pace.days { @live_day() }
+  for _ in 0..@pace.days {
+    if @is_playing() { @live_day() }
+  }
 }
 
 pub fn App.skip_to_new_year(edit self) {
   @is_running = false
-  loop {
-    @live_day()
-    if @world.date.day == 0 { return }
-  }
+  year = @world.date.year
+  while @world.date.year == year and @card is none { @live_day() }
 }
+
+pub fn App.play_again(edit self) { self = App { ..App(@world.atlas.seed), card: none } }

@@ -33,6 +33,11 @@ pub fn blank(columns: Int, rows: Int) -> Frame {
   frame
 }
 
+// Keys, each followed by what it does.
+pub fn key_hints(hints: [(Str, Str)]) -> List<Run> {
+  hints.flat_map(((key, action)) => [run(key, gold, band), run(" {action}  ", gray, band)])
+}
+
 pub fn arrow(heading: Heading) -> Str {
   if heading is :north { "▲" } else { "▼" }
 }

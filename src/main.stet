@@ -11,10 +11,10 @@ import ./view
 
 // Protect feeding stops along a seabird migration.
 data Options {
-  seed: u32?,  // play globe number N, and not a random one
+  globe: u32?,  // the number of the globe to play on, in place of a random one
 }
 
-Options is cli.Cli { seed as "--seed N" }
+Options is cli.Cli { globe as "GLOBE" }
 
 // How long the program has to finish after a signal such as SIGTERM.
 const time_to_stop = 5s
@@ -34,7 +34,7 @@ fn run_on_screen(edit app: App) -> ui.Ending {
 
 fn main() -> u8 {
   options = cli.read<Options>("two-summers") catch e { return cli.report(e) }
-  var app = App(options.seed else u32(Random.below(100_000)))
+  var app = App(options.globe else u32(Random.below(100_000)))
   ending = run_on_screen(edit app) catch e {
     return io.report(1, "two-summers: can't use the terminal: {e}")
   }

@@ -1,8 +1,9 @@
 // What the screen shows, and what each key does.
 import extra/term_ui as ui
 import extra/tui { Frame }
-import ./app { App, Page }
+import ./app { App, Card, Page }
 import ./calendar { day_text }
+import ./cards
 import ./chart
 import ./globe
 import ./ink
@@ -25,12 +26,21 @@ pub fn show(edit app: App) {
     false
   })
 
-  handle_keys(edit app)
-  if app.is_running and ui.every("days", app.pace.beat) { app.beat() }
+  if is_typed('q') { ui.quit() }
+  if app.card is some(card) { handle_card_keys(edit app, card) } else { handle_keys(edit app) }
+  if app.is_playing() and ui.every("days", app.pace.beat) { app.beat() }
   ui.canvas((edit frame) => draw(edit frame, app))
 }
 
 fn is_typed(char: Char) -> Bool { ui.is_pressed(:char(char)) }
+
+fn handle_card_keys(edit app: App, card: Card) {
+  if ui.is_pressed(:enter) or ui.is_pressed(:escape) or is_typed(' ') or is_typed('?') {
+    app.card = none
+  }
+
+  if card is :verdict and is_typed('r') { app.play_again() }
+}
 
 fn handle_keys(edit app: App) {
   if ui.is_pressed(:up) or is_typed('k') { app.move_selection(-1) }
@@ -46,7 +56,7 @@ fn handle_keys(edit app: App) {
   if is_typed('+') or is_typed('=') { app.change_pace(1) }
   if is_typed('-') { app.change_pace(-1) }
   if is_typed('n') { app.skip_to_new_year() }
-  if is_typed('q') { ui.quit() }
+  if is_typed('?') { app.card = :help }
 }
 
 fn draw(edit frame: Frame, app: App) {
@@ -78,6 +88,11 @@ fn draw(edit frame: Frame, app: App) {
 
   for at, runs in lines { frame.put_row(1, frame.rows - footer_rows + at, runs) }
   draw_keys(edit frame, app)
+  match app.card {
+    some(:help) => cards.draw(edit frame, cards.help())
+    some(:verdict) => cards.draw(edit frame, cards.verdict(app.world, app.unprotected))
+    none => {}
+  }
 }
 
 // A cell is about twice as tall as it's wide.
@@ -120,12 +135,12 @@ fn draw_header(edit frame: Frame, app: App) {
     ink.run("{world.birds().with_commas()} terns   ", ink.white, ink.band),
     ink.run("◆".repeat(max_reserves - spare) + "◇".repeat(spare), ink.gold, ink.band),
   ])
-  pace = if app.is_running { app.pace.name } else { "paused" }
+  pace = if app.is_playing() { app.pace.name } else { "paused" }
   frame.put(
     frame.columns - pace.size - 1,
     0,
     pace,
-    ink.style(if app.is_running { ink.gray } else { ink.gold }, ink.band),
+    ink.style(if app.is_playing() { ink.gray } else { ink.gold }, ink.band),
   )
 }
 
@@ -136,16 +151,29 @@ fn draw_keys(edit frame: Frame, app: App) {
     return frame.put(1, row, app.notice, ink.style(ink.orange, ink.band))
   }
 
-  keys = [
-    ("↑↓", "choose"),
-    ("Enter", if app.world.reserves.covers(app.stop) { "lift" } else { "protect" }),
+  frame.put_row(1, row, ink.key_hints(key_hints(app)))
+}
+
+fn key_hints(app: App) -> List<(Str, Str)> {
+  if app.card is some(:help) { return [("Enter", "play"), ("q", "quit")] }
+  if app.card is some(:verdict) {
+    return [("Enter", "carry on"), ("r", "try this globe again"), ("q", "quit")]
+  }
+
+  choosing: List<(Str, Str)> = match app.page.subject {
+    :stop => [
+      ("↑↓", "stop"),
+      ("Enter", if app.world.reserves.covers(app.stop) { "lift" } else { "protect" }),
+    ]
+    :flock => [("↑↓", "flock")]
+    :year => []
+  }
+
+  choosing + [
     ("Space", if app.is_running { "pause" } else { "run" }),
     ("←→", "page"),
     ("n", "New Year"),
+    ("?", "help"),
     ("q", "quit"),
   ]
-  frame.put_row(1, row, keys.flat_map(((key, action)) => [
-    ink.run(key, ink.white, ink.band),
-    ink.run(" {action}  ", ink.gray, ink.band),
-  ]))
 }

@@ -1,9 +1,10 @@
 // A Session runs the view with no terminal.
+import ./atlas { Stop }
 
 type Player { app: App, session: ui.Session }
 
 fn Player.new(size: (Int, Int) = (80, 24)) -> Player {
-  Player { app: App(1), session: ui.Session.new(size) }
+  Player { app: App { ..App(1), card: none }, session: ui.Session.new(size) }
 }
 
 // Types these keys, and returns the text on the screen.
@@ -108,4 +109,59 @@ test "a player who protects nothing gets just what the comparison shows" {
   _ = player.press("5nnnnnnnn")
   expect player.sees("With no reserves there would be {player.app.world.birds().with_commas()}.")
   expect player.app.world.ledger.years == player.app.unprotected.ledger.years
+}
+
+test "the game opens on the help, and no days pass behind it" {
+  var player = Player { app: App(1), session: ui.Session.new((80, 24)) }
+  expect player.press("np").contains("You are warden") and player.sees("Year 1   1 Jan")
+  expect not player.press("\r").contains("You are warden") and player.sees("◇◇◇")
+  _ = player.press(" ?")
+  expect player.wait(5).contains("You are warden") and player.sees(" 1 Jan")
+  _ = player.press("?")
+  expect player.wait(5).contains(" 6 Jan")
+}
+
+test "the term ends on its last day even at the fastest pace, and can be carried on or tried again" {
+  var player = Player()
+  _ = player.press("n".repeat(24) + " ")
+  _ = player.wait(1)
+  _ = player.press("++")
+  expect player.wait(70).contains("Year 26   1 Jan") and player.sees("The chain has come apart")
+
+  if each(true, false) {
+    expect player.press("\rn").contains("Year 27") and not player.sees("The chain")
+  } else {
+    expect player.press("r").contains("Year 1   1 Jan") and player.sees("globe no. 1")
+  }
+}
+
+test "the game stops when the last tern dies, and every page can still be read" {
+  var player = Player { app: App { ..App(8), card: none }, session: ui.Session.new((80, 24)) }
+  expect player.press("n".repeat(25)).contains("The last tern has gone") and player.sees(" 0 terns")
+  expect player.press("\r4").count("died out") == 13
+  for page in Page.all {
+    expect player.press("{Int(page) + 1}n").contains("{page.title}]")
+  }
+}
+
+type Extra = u8 where it <= 60
+
+test "any keys at any size leave a whole screen, and three reserves at most" (
+  seed: u32,
+  choices: [u8; 25],
+  wider: Extra,
+  taller: Extra,
+) {
+  set_time_limit(120s)
+  var player = Player {
+    app: App(seed),
+    session: ui.Session.new((80 + Int(wider), 24 + Int(taller) / 2)),
+  }
+
+  keys = ["\r", "p", "j", "j", "k", " ", "+", "n", "\t", "?", "r", "3", "5"]
+  for choice in choices {
+    _ = player.press(keys[choice % keys.size])
+    expect player.wait(1).contains("{player.app.world.birds().with_commas()} terns")
+    expect Stop.all.count(stop => player.app.world.reserves.covers(stop)) <= 3
+  }
 }

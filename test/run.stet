@@ -1,6 +1,4 @@
 // Types into the built program, PROGRAM, on a terminal of its own, and checks what it draws.
-//
-// Keep this to starting, a key or two and quitting. Test whole screens with a ui.Session.
 import exec
 import net
 import settings
@@ -25,13 +23,25 @@ fn main() {
     input_permit: exec.any_input(),
   }
 
-  // To pass arguments, write "{program} ARG" in place of `program`.
-  :started(child) = exec.start(program, options) else panic("it didn't start")
+  :started(child) = exec.start("{program} 2", options) else panic("it didn't start")
   terminal = Exec.stream(child, :input) else panic("it has no terminal")
   var screen = tui.Pane.new(80, 24, 0)
-  wait_for(terminal, edit screen, "paused")
-  terminal.add(" ".bytes)
-  wait_for(terminal, edit screen, "Feb")
+  wait_for(terminal, edit screen, "You are warden")
+  terminal.add("\rp ".bytes)
+  wait_for(terminal, edit screen, "a reserve until New Year")
+
+  // Play the whole term, carry on until the terns die out, and then turn the pages for long after.
+  terminal.add("n".repeat(25).bytes)
+  wait_for(terminal, edit screen, "Terns when you began")
+  terminal.add("\r{"n".repeat(40)}".bytes)
+  wait_for(terminal, edit screen, "The last tern has gone")
+  wait_for(terminal, edit screen, "Year 56 ")
+  terminal.add("\r".bytes)
+  for year in 57..=200 {
+    terminal.add("\tn".bytes)
+    wait_for(terminal, edit screen, "Year {year} ")
+  }
+
   terminal.add("q".bytes)
 
   // Read to the end, since it can't end while the terminal's buffer is full.

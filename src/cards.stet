@@ -1,0 +1,73 @@
+// The cards that cover the page: how to play, and how the term went.
+import extra/tui { Frame, Run }
+import ./calendar { term_years }
+import ./ink
+import ./world { World }
+
+const card_columns = 74
+
+fn heading(text: Str) -> List<Run> { [ink.run(text, ink.green, ink.band)] }
+
+fn prose(text: Str) -> List<Run> { [ink.run(text, ink.white, ink.band)] }
+
+pub fn help() -> List<List<Run>> {
+  [
+    heading("You are warden of the terns for {term_years} years."),
+    [],
+    prose("They fly from one summer to the other, and fatten at stops on the way."),
+    prose("They leave by the calendar, but their food blooms earlier each year."),
+    [],
+    prose("You have three reserves. A reserve keeps the fishing fleets out, so a"),
+    prose("bloom lingers for birds that come late. It stays until New Year, and"),
+    prose("then you may move it. Watch the chart for hungry landings (△▽)."),
+    [],
+    prose("On the globe a letter is a stop, green is a bloom and ↑↓ is a wind."),
+    prose("Flocks fly as ▲▼ and rest as v, and turn red as their fat runs out."),
+    [],
+    ink.key_hints([("↑↓", "choose a stop"), ("Enter", "protect it, or lift its reserve")]),
+    ink.key_hints([
+      ("Space", "run or pause"),
+      ("+ -", "change the pace"),
+      ("n", "skip to New Year"),
+    ]),
+    ink.key_hints([("←→ 1-5", "turn the page"), ("?", "this card"), ("q", "quit")]),
+  ]
+}
+
+// `percent` compares the terns that are left with those at the start of the term.
+table judgment(percent: Int) -> Str {
+  0       => "The last tern has gone."
+  1..=39  => "The chain has come apart. A few terns still make the journey."
+  40..=74 => "The chain is frayed, but it still reaches from pole to pole."
+  75..=99 => "The chain has held."
+  else    => "The chain has held, and the terns are thriving."
+}
+
+pub fn verdict(world: World, unprotected: World) -> List<List<Run>> {
+  at_start = world.ledger.years[0].birds
+  [
+    heading(judgment((100 * world.birds()).ceil_div(at_start))),
+    [],
+    prose("Terns when you began      {at_start.with_commas().pad_start(7)}"),
+    prose("Terns today               {world.birds().with_commas().pad_start(7)}"),
+    prose("Today, with no reserves   {unprotected.birds().with_commas().pad_start(7)}"),
+  ]
+}
+
+// Draws a card in the middle of the frame.
+pub fn draw(edit frame: Frame, lines: [List<Run>]) {
+  left = (frame.columns - card_columns - 2) / 2
+  top = (frame.rows - lines.size - 4) / 2
+  border = ink.style(ink.gray, ink.band)
+  frame.put(left, top, "╭{"─".repeat(card_columns)}╮", border)
+  for row in 1..=lines.size + 2 {
+    frame.put(left, top + row, "│{" ".repeat(card_columns)}│", border)
+  }
+
+  frame.put(left, top + lines.size + 3, "╰{"─".repeat(card_columns)}╯", border)
+  for at, runs in lines { frame.put_row(left + 3, top + 2 + at, runs) }
+}
+
+test "every line of the help fits on its card" {
+  expect help().all(runs => runs.sum(run => run.text.char_count()) <= card_columns - 2)
+}
