@@ -1,7 +1,7 @@
 // The chart of arrivals against blooms: a row for each stop, across the last twelve months.
 import extra/tui { Color, Frame, Run }
 import ./atlas { Heading, Stop, stop_count }
-import ./calendar { day_text, days_after, months, year_days }
+import ./calendar { day_text, months, year_days }
 import ./food { Catch }
 import ./ink
 import ./survey { Passage }
@@ -120,7 +120,7 @@ fn lateness(
 ) -> Run {
   width = if layout.is_wide { 7 } else { 4 }
   came = passage else {
-    days = days_after(world.atlas.peak_day(stop, heading, world.date.year), heading.due_day(stop))
+    days = heading.due_day(stop) - world.atlas.peak_day(stop, heading, world.date.year)
     return ink.run("~{days}".pad_start(width), ink.slate, background)
   }
 

@@ -1,6 +1,6 @@
 // What the wardens write down at each stop, from which the charts are drawn.
 import ./atlas { Atlas, Heading, Stop, stop_count }
-import ./calendar { Date, days_after, year_days }
+import ./calendar { Date, year_days }
 import ./flock { Flock }
 import ./food { Catch }
 
@@ -46,8 +46,8 @@ pub fn Survey.observe(
     tally.caught += flock.birds * catches[Int(stay.stop)]
     if stay.reason is :just_landed {
       tally.birds += flock.birds
-      tally.days_late += flock.birds
-        * days_after(atlas.peak_day(stay.stop, stay.heading, year), date.day)
+      day = (date.year - year) * year_days + date.day
+      tally.days_late += flock.birds * (day - atlas.peak_day(stay.stop, stay.heading, year))
       @landings.push(Landing { date, stop: stay.stop, heading: stay.heading, birds: flock.birds })
     }
   }

@@ -1,3 +1,4 @@
+import ./flock { Stay }
 import ./world { World }
 
 test "the survey agrees with a diary of every landing" {
@@ -43,6 +44,20 @@ test "the latest passage is last year's until this year's birds have come, or ar
   expect world.survey.latest(:aurora, :north, Date { year: 1, day: 300 }) is none
   for _ in 0..180 { world.live_day() }
   expect world.survey.latest(:aurora, :north, world.date)?.year == 1
+}
+
+test "birds that land more than half a year after a bloom count as late, and not as early" {
+  var world = World(1), survey = Survey()
+  while not world.flocks.any(
+    flock => flock.activity
+      is :resting(Stay { stop: :halcyon, heading: :south, reason: :just_landed, .. })
+  ) {
+    world.live_day()
+  }
+
+  survey.observe(world.atlas, Date { year: 2, day: 120 }, world.flocks, [0; stop_count])
+  expect survey.passage(:halcyon, :south, 1)?.days_late
+    == 480 - world.atlas.peak_day(:halcyon, :south, 1)
 }
 
 expect journey_year(Date { year: 3, day: 20 }, :south) == 2
