@@ -110,3 +110,18 @@ test "fat, the wind and the date decide whether a flock lingers" {
   expect reason_to_linger(Outlook { ..ready, fat: 2000, catches: [100; stop_count] }, next, 0)
     is none
 }
+
+// Northbound, no stop has a worse prevailing wind than Lantern Rock.
+test "a flock never runs out of fat over the sea if the wind is no worse than it expected" (
+  fat: Fat,
+  remembered: Stop,
+) {
+  var flock = flock_at(:lantern, :north, fat)
+  flock.memories[Int(Heading.north)][Int(remembered)] = Recollection { catch_rate: 700, year: 0 }
+  expect flock.live(70, 70, 0).losses.exhausted == 0
+  for day in 71..100 {
+    if flock.activity is :flying(_) { expect flock.live(day, day, 0).losses.exhausted == 0 }
+  }
+
+  expect flock.activity is :resting(stay) and (fat < 2500 or stay.stop != :lantern)
+}
