@@ -22,6 +22,8 @@ pub table Stop | title: Str     | band: Int | coast: Int {
   nether       | "Nether Ice"   | 7         | 0
 }
 
+pub fn Stop.short_title(self) -> Str { @title.cut(' ').0 }
+
 pub fn Stop.is_home(self) -> Bool { @coast == 0 }
 
 pub const stop_count = 14

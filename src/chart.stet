@@ -65,7 +65,7 @@ fn draw_stop(edit frame: Frame, layout: Layout, world: World, stop: Stop, is_sel
   for line in 0..layout.row_height { ink.fill_row(edit frame, row + line, background) }
 
   is_protected = world.reserves.covers(stop)
-  name = if layout.is_wide { stop.title } else { stop.title.cut(' ').0 }
+  name = if layout.is_wide { stop.title } else { stop.short_title() }
   label = "{if is_selected { "›" } else { " " }}{if is_protected { "◆" } else { " " }} {name}"
   frame.put(0, row, label, ink.style(if is_protected { ink.gold } else { ink.white }, background))
 

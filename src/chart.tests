@@ -2,7 +2,7 @@ fn row_of(world: World, stop: Stop, size: (Int, Int)) -> Text {
   var frame = ink.blank(size.0, size.1)
   draw(edit frame, world, :aurora)
   lines = frame.text().lines()
-  name = stop.title.cut(' ').0
+  name = stop.short_title()
   lines.first_where(line => line.contains(name)) else panic("every stop has a row")
 }
 

@@ -14,6 +14,7 @@ const names: [Str; flock_count] = [
 ]
 
 const bar_cells = 6
+const memory_columns = 78
 
 pub fn draw(edit frame: Frame, world: World, selected: Size) {
   frame.put(2, 1, "flock  birds  fat", ink.style(ink.gray))
@@ -75,10 +76,12 @@ pub fn describe(world: World, selected: Size) -> List<List<Run>> {
     ],
   ]
   for heading in Heading.all {
+    known = Stop.all.filter_map(stop => (stop, try flock.remembered_catch(stop, heading)))
+    has_room = known.sum(((stop, _)) => 1 + stop.short_title().size) <= memory_columns
     var runs: List<Run> = [ink.run(ink.arrow(heading), ink.gray)]
-    for stop in Stop.all {
-      catch_rate = flock.remembered_catch(stop, heading) else continue
-      runs.push(ink.run(" {stop.title.first_bytes(4)}", ink.fare(catch_rate).color))
+    for (stop, catch_rate) in known {
+      label = if has_room { stop.short_title() } else { stop.title.first_bytes(4) }
+      runs.push(ink.run(" {label}", ink.fare(catch_rate).color))
     }
 
     lines.push(runs)

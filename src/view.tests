@@ -83,6 +83,7 @@ test "the page of flocks says what each is doing, and the arrows choose a flock 
   var player = Player()
   expect player.press("4").count("at Nether Ice, staying for the summer") == 12
   expect player.press("j").contains("Azure leaves the south on 26 Feb, and the north on 11 Aug")
+  expect player.sees("▲ Aurora ") and player.sees(" Nether")
   expect player.press("\r").contains("Choose a stop") and player.sees("◇◇◇")
   _ = player.press("++ ")
   expect player.wait(10).contains(" g flight")
