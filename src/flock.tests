@@ -14,7 +14,7 @@ fn flock_at(stop: Stop, heading: Heading, fat: Fat) -> Flock {
 // returns the sum of their reports.
 fn Flock.live(edit self, first: Day, last: Day, stock: Size, year: Size = 0) -> DayReport {
   var rng = random.new(1), total = DayReport { chicks: 0, losses: Losses {} }
-  wind = Wind(1)
+  wind = Wind(random.new(1))
   for day in first..=last {
     var shoals = [Shoal(stock); stop_count]
     catches = arrays.map(shoals, shoal => shoal.catch_rate())

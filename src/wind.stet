@@ -11,8 +11,8 @@ pub type Tailwind = Int where -gale <= it <= gale
 
 pub type Wind { northward: [Tailwind; stop_count], rng: random.Rng }
 
-pub fn Wind.new(seed: u32) -> Wind {
-  Wind { northward: arrays.map(Stop.all, prevailing), rng: random.stream(seed, 1) }
+pub fn Wind.new(rng: random.Rng) -> Wind {
+  Wind { northward: arrays.map(Stop.all, prevailing), rng }
 }
 
 // Each half of the ocean has a gyre, which blows toward the pole along the western coast, and back
@@ -36,7 +36,7 @@ pub fn Wind.tailwind(self, stop: Stop, heading: Heading) -> Tailwind {
 }
 
 test "the wind varies around its prevailing strength, and one heading's tailwind is the other's headwind" {
-  var wind = Wind(3), blown = List<Int>()
+  var wind = Wind(random.stream(3, 1)), blown = List<Int>()
   for _ in 0..1000 {
     wind.pass_day()
     blown.push(wind.tailwind(:drift, :north))

@@ -31,15 +31,26 @@ pub type World {
   claim @ledger.years.size == @date.year
 
 // Returns the world as year 1 begins. Year 0 has been lived with no reserves, so that the player
-// has a year's records to go on.
+// has a year's records to go on. Now and then a run of headwinds ruins that year, and the player
+// shouldn't inherit a disaster, so it's lived again with other flocks and other weather.
 pub fn World.new(seed: u32) -> World {
-  var rng = random.stream(seed, 2)
+  var attempt = 0
+  loop {
+    world = live_year_zero(seed, attempt)
+    if world.birds() >= world.ledger.founders { return world }
+    attempt += 1
+  }
+}
+
+// The seed's stream 0 makes the atlas, and each attempt takes the next two.
+fn live_year_zero(seed: u32, attempt: Size) -> World {
+  var rng = random.stream(seed, 2 * attempt + 2)
   flocks =
     List.filled_by(flock_count, at => Flock(rng.between(240, 360), at - flock_count / 2, edit rng))
   var world = World {
     atlas: Atlas(seed),
     date: Date { year: 0, day: 0 },
-    wind: Wind(seed),
+    wind: Wind(random.stream(seed, 2 * attempt + 1)),
     shoals: [Shoal(); stop_count],
     reserves: Reserves(),
     ledger: Ledger(flocks.sum(flock => flock.birds)),

@@ -8,7 +8,12 @@ fn after_years(years: Int, seed: u32, protected: [Stop]) -> World {
 test "on every globe, the terns thrive before the blooms have moved" (seed: u32) {
   world = World(seed)
   expect world.date == Date { year: 1, day: 0 }
-  expect world.ledger.years[0].chicks > 0 and world.birds() > world.ledger.founders * 9 / 10
+  expect world.ledger.years[0].chicks > 0 and world.birds() >= world.ledger.founders
+}
+
+test "globes whose first year once lost a third of the terns begin well" {
+  world = World(each(26829, 14598, 9986))
+  expect world.birds() >= world.ledger.founders
 }
 
 test "with no reserves the chain comes apart, and three good ones hold it together" {
