@@ -1,3 +1,47 @@
 # Two Summers a Year
 
-A full-screen terminal game about protecting the feeding stops of migrating terns.
+A full-screen terminal game. Twelve flocks of terns fly between the far north and the far south of an invented globe. They leave by the calendar, but the food at their fourteen stops blooms earlier each year. You have three reserves, and 25 years to keep the chain of stops together.
+
+A reserve keeps the fishing fleets out, so a bloom lingers for birds that come late. It stays until New Year, and then you may move it. The same globe runs beside yours with no reserves, so you can see what difference you've made.
+
+## Running it
+    stet build
+    tmp/main        # a random globe
+    tmp/main 2      # globe no. 2, which is the same every time
+
+It needs a terminal of at least 80 by 24, and uses more room if there is any.
+
+| Key | What it does |
+|-|-|
+| ↑ ↓, or k j | Choose a stop, or a flock on page 4 |
+| Enter, or p | Protect the stop, or lift its reserve |
+| Space | Run or pause |
+| + - | Change the pace |
+| n | Skip to New Year |
+| ← →, Tab, or 1 to 5 | Turn the page |
+| ? | Help |
+| q | Quit |
+
+| Page | What it shows |
+|-|-|
+| 1 Globe | The flocks, blooms and winds today, beside a small chart |
+| 2 Chart | Arrivals against blooms at every stop, over the last twelve months. Hollow arrows (△▽) are birds that landed to thin or poor fishing, which is where the chain is coming apart |
+| 3 Trend | One stop's bloom and arrivals, year by year |
+| 4 Flocks | Each flock's fat, what it's doing and why, and the stops that it remembers |
+| 5 Census | Each year's chicks, losses and count |
+
+A flock can cross two or three bands of stops on a full load of fat, so reserves do most when they're spread along the route, at stops that many birds use.
+
+## What's proved
+- A flock sets off only for a stop that it remembers or can see, and only if its fat would last the distance in the wind where it is. It lands nowhere else. When it looks for a stop ahead, it finds one if any meets those conditions.
+- A meal never takes more than the stop holds, and the stop loses just what's eaten. A flock gains no more fat than the food that it took from its stop.
+- Every finished year has a census, which equals the last plus chicks minus losses. On every day, the last census plus the year's chicks minus its losses is the number of birds in the flocks.
+- No more than three stops are protected at once. A spare reserve can always be placed, and placing or lifting one changes no other stop's protection.
+- A flock never leaves a summer home before its day in the calendar.
+- The date of every bloom's peak is earlier each year than the year before.
+
+## What's only tested
+Which of the possible stops a flock prefers, when it moves on, what it remembers, and how many birds hatch and die. That food grows around the peak's date, that a reserve makes it linger and stays until New Year, and that good reserves save terns. The globe's distances, the survey behind the charts, and everything on the screen. Overflow and indexes that the compiler couldn't prove safe are checked at run time.
+
+## Where things are
+In src/, `atlas`, `food`, `wind`, `route`, `flock`, `reserves`, `census` and `survey` are the parts of the simulation, and `world` runs them a day at a time. `app` is the state of the interface, `view` has the keys and the layout, and `globe`, `chart`, `trend`, `roster`, `register` and `cards` draw the pages. NOTES.md has the rules in more detail.
