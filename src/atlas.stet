@@ -1,5 +1,4 @@
 // The invented globe: where its feeding stops lie, and when their food blooms.
-import arrays
 import random
 import shading
 
@@ -28,6 +27,13 @@ pub fn Stop.is_home(self) -> Bool { @coast == 0 }
 
 pub const stop_count = 14
 const last_band = 7
+
+// Makes an array with an item for each stop, from north to south.
+pub fn per_stop<T: Copy>(make: fn(Stop) -> T) -> [T; stop_count] {
+  var items = [make(Stop.all[0]); stop_count]
+  for at in 1..stop_count { items[at] = make(Stop.all[at]) }
+  items
+}
 
 // The two journeys of the year, with the home that each ends at and the day that it begins.
 pub table Heading | goal: Stop | departure: Int | sign: Int {
@@ -91,12 +97,13 @@ pub type Atlas {
 pub fn Atlas.new(seed: u32) -> Atlas {
   var rng = random.stream(seed, 0)
   meander = F64(rng.between(10, 20)) * if rng.chance(0.5) { 1.0 } else { -1.0 }
-  sites = arrays.map(Stop.all, stop => Site {
+  sites = per_stop(stop => Site {
     place: invent_place(stop, meander, edit rng),
     warming: invent_warming(stop, edit rng),
   })
 
-  distances = arrays.map(sites, from => arrays.map(sites, to => from.place.distance_to(to.place)))
+  distances =
+    per_stop(from => per_stop(to => sites[Int(from)].place.distance_to(sites[Int(to)].place)))
   Atlas { seed, meander, sites, distances }
 }
 

@@ -1,11 +1,10 @@
 // A day in the life of a flock: feeding, leaving, flying, breeding and dying.
-import arrays
 import random
-import ./atlas { Atlas, Distance, Heading, Stop, stop_count }
+import ./atlas { Atlas, Distance, Heading, Stop, per_stop, stop_count }
 import ./calendar { Date, Day, days_after }
 import ./census { Losses }
 import ./food { Catch, Shoal }
-import ./route { Fat, Outlook, Prospect, airspeed, flight_burn, max_fat, sight }
+import ./route { Fat, Memory, Outlook, Prospect, airspeed, flight_burn, max_fat, sight }
 import ./wind { Wind }
 
 // The fat that a day at a stop burns.
@@ -80,10 +79,7 @@ pub data DayReport { chicks: Size, losses: Losses }
 pub fn Flock.new(birds: Size, lag: Lag, edit rng: random.Rng) -> Flock {
   claim result.birds == birds
 
-  memories = arrays.map(Heading.all, heading => arrays.map(Stop.all, stop => {
-    is_known = heading.calls_at(stop) and (stop.is_home() or rng.chance(0.5))
-    if is_known { some(Recollection { catch_rate: 500, year: 0 }) } else { none }
-  }))
+  memories = [inherited_memory(:north, edit rng), inherited_memory(:south, edit rng)]
 
   Flock {
     birds,
@@ -92,6 +88,13 @@ pub fn Flock.new(birds: Size, lag: Lag, edit rng: random.Rng) -> Flock {
     activity: :resting(Stay { stop: :nether, heading: :south, reason: :summering }),
     memories,
   }
+}
+
+fn inherited_memory(heading: Heading, edit rng: random.Rng) -> [Recollection?; stop_count] {
+  per_stop(stop => {
+    is_known = heading.calls_at(stop) and (stop.is_home() or rng.chance(0.5))
+    if is_known { some(Recollection { catch_rate: 500, year: 0 }) } else { none }
+  })
 }
 
 // The calendar alone says which way a flock wants to go, so one that's very late turns around
@@ -187,11 +190,13 @@ fn Flock.forage(edit self, stay: Stay, day: Day, edit shoal: Shoal) -> Stay {
 
 fn Flock.outlook(self, here: Stop, around: Surroundings) -> Outlook {
   heading = @heading_on(around.date.day)
+  var memory: Memory = [none; stop_count]
+  for at, recollection in @memories[Int(heading)] { memory[at] = recollection?.catch_rate }
   Outlook {
     here,
     heading,
     fat: @fat,
-    memory: arrays.map(@memories[Int(heading)], recollection => recollection?.catch_rate),
+    memory,
     tailwind: around.wind.tailwind(here, heading),
     catches: around.catches,
   }

@@ -17,7 +17,7 @@ fn Flock.live(edit self, first: Day, last: Day, stock: Size, year: Size = 0) -> 
   wind = Wind(random.new(1))
   for day in first..=last {
     var shoals = [Shoal(stock); stop_count]
-    catches = arrays.map(shoals, shoal => shoal.catch_rate())
+    catches = [shoals[0].catch_rate(); stop_count]
     around = Surroundings { date: Date { year, day }, atlas: globe, wind, catches }
     report = @live_day(around, edit shoals, edit rng)
     total.chicks += report.chicks

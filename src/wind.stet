@@ -1,8 +1,7 @@
 // The wind over each stop. It has its own random numbers, so a globe has the same weather whatever
 // the birds and the player do.
-import arrays
 import random
-import ./atlas { Heading, Stop, stop_count }
+import ./atlas { Heading, Stop, per_stop, stop_count }
 
 const gale = 20
 
@@ -11,9 +10,7 @@ pub type Tailwind = Int where -gale <= it <= gale
 
 pub type Wind { northward: [Tailwind; stop_count], rng: random.Rng }
 
-pub fn Wind.new(rng: random.Rng) -> Wind {
-  Wind { northward: arrays.map(Stop.all, prevailing), rng }
-}
+pub fn Wind.new(rng: random.Rng) -> Wind { Wind { northward: per_stop(prevailing), rng } }
 
 // Each half of the ocean has a gyre, which blows toward the pole along the western coast, and back
 // along the eastern one. So the easiest way from pole to pole is an S.

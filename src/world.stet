@@ -1,7 +1,6 @@
 // The whole simulation, a day at a time.
-import arrays
 import random
-import ./atlas { Atlas, Stop, stop_count }
+import ./atlas { Atlas, Stop, per_stop, stop_count }
 import ./calendar { Date, year_days }
 import ./census { Ledger }
 import ./flock { Flock, Surroundings }
@@ -73,7 +72,7 @@ pub fn World.live_day(edit self) {
     @shoals[Int(stop)].pass_day(bloom_growth(@atlas, stop, @date), @reserves.covers(stop))
   }
 
-  catches = arrays.map(@shoals, shoal => shoal.catch_rate())
+  catches = per_stop(stop => @shoals[Int(stop)].catch_rate())
   around = Surroundings { date: @date, atlas: @atlas, wind: @wind, catches }
   for at in 0..@flocks.size {
     invariant @flocks.sum(flock => flock.birds) == @ledger.balance()
