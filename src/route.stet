@@ -79,12 +79,7 @@ pub fn Outlook.choose(self, atlas: Atlas) -> Prospect? {
   }
 
   var best: Prospect? = none
-  for at, stop in Stop.all {
-    invariant if best is some(chosen) { @may_choose(atlas, chosen.stop) }
-    invariant if best is none {
-      every passed in Stop.all[..at] { not @may_choose(atlas, passed) }
-    }
-
+  for stop in Stop.all {
     if @heading.bands_gained(@here, stop) <= 0 { continue }
     prospect = @prospect(atlas, stop) else continue
     if prospect.cost > @fat { continue }

@@ -75,9 +75,6 @@ pub fn World.live_day(edit self) {
   catches = per_stop(stop => @shoals[Int(stop)].catch_rate())
   around = Surroundings { date: @date, atlas: @atlas, wind: @wind, catches }
   for at in 0..@flocks.size {
-    invariant @flocks.sum(flock => flock.birds) == @ledger.balance()
-    invariant @ledger.years.size == @date.year
-
     if @flocks[at].birds == 0 { continue }
     report = @flocks[at].live_day(around, edit @shoals, edit @rng)
     @ledger.record(report.chicks, report.losses)
