@@ -1,5 +1,7 @@
 // A Session runs the view with no terminal.
 import ./atlas { Stop }
+import ./calendar { Date, term_years }
+import ./world { World, with_one_tern }
 
 type Player { app: App, session: ui.Session }
 
@@ -136,9 +138,24 @@ test "the term ends on its last day even at the fastest pace, and can be carried
   }
 }
 
-test "the game stops when the last tern dies, and every page can still be read" {
-  var player = Player { app: App { ..App(8), card: none }, session: ui.Session.new((80, 24)) }
+// Returns a world whose last tern dies within the term, and the first day without it.
+fn doomed_world() -> (World, Date) {
+  for luck in 0..100 {
+    start = with_one_tern(u32(luck))
+    var world = copy start
+    while world.birds() > 0 and world.date.year <= term_years { world.live_day() }
+    if world.date.year <= term_years { return (start, world.date) }
+  }
+
+  panic("a lone tern always outlives the term")
+}
+
+test "the game stops on the day that the last tern dies, and every page can still be read" {
+  (world, ending) = doomed_world()
+  var player = Player()
+  player.app = App { world, unprotected: world, card: none }
   expect player.press("n".repeat(25)).contains("The last tern has gone") and player.sees(" 0 terns")
+  expect player.app.world.date == ending
   expect player.press("\r4").count("died out") == 13
   for page in Page.all {
     expect player.press("{Int(page) + 1}n").contains("{page.title}]")

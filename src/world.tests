@@ -1,3 +1,15 @@
+import ./census { Losses }
+
+// A world with one tern left, which can't raise a chick. `luck` decides when it dies.
+pub fn with_one_tern(luck: u32) -> World {
+  world = World(1)
+  var rng = random.new(luck)
+  flocks = List.filled_by(flock_count, at => Flock(if at == 0 { 1 } else { 0 }, 0, edit rng))
+  var ledger = world.ledger
+  ledger.record(0, Losses { starved: world.birds() - 1 })
+  World { ..world, flocks, ledger, rng }
+}
+
 fn after_years(years: Int, seed: u32, protected: [Stop]) -> World {
   var world = World(seed)
   for stop in protected { world.toggle_reserve(stop) }
