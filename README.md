@@ -38,10 +38,10 @@ A flock can cross two or three bands of stops on a full load of fat, so reserves
 - Every finished year has a census, which equals the last plus chicks minus losses. On every day, the last census plus the year's chicks minus its losses is the number of birds in the flocks.
 - No more than three stops are protected at once. A spare reserve can always be placed, and placing or lifting one changes no other stop's protection.
 - A flock never leaves a summer home before its day in the calendar.
-- The date of every bloom's peak is earlier each year than the year before.
+- Every bloom peaks earlier each year, by a tenth of a day or more, and its food comes earlier with it. The date on the screen is rounded to a day, so it often stays the same. It never gets later, it gets earlier in any ten years, and no day of that year grows more food at that stop.
 
 ## What's only tested
-Which of the possible stops a flock prefers, when it moves on, what it remembers, and how many birds hatch and die. That food grows around the peak's date, that a reserve makes it linger and stays until New Year, and that good reserves save terns. The globe's distances, the survey behind the charts, and everything on the screen. Overflow and indexes that the compiler couldn't prove safe are checked at run time.
+Which of the possible stops a flock prefers, when it moves on, what it remembers, and how many birds hatch and die. That a reserve makes it linger and stays until New Year, and that good reserves save terns. The globe's distances, the survey behind the charts, and everything on the screen. Overflow and indexes that the compiler couldn't prove safe are checked at run time.
 
 ## Where things are
 In src/, `atlas`, `food`, `wind`, `route`, `flock`, `reserves`, `census` and `survey` are the parts of the simulation, and `world` runs them a day at a time. `app` is the state of the interface, `view` has the keys and the layout, and `globe`, `chart`, `trend`, `roster`, `register` and `cards` draw the pages. NOTES.md has the rules in more detail.

@@ -147,7 +147,10 @@ pub fn Atlas.peak_tenths(self, stop: Stop, heading: Heading, year: Size) -> Int 
   first_peak * 10 - @sites[Int(stop)].warming.advance(year)
 }
 
+// The day nearest to that peak, which is the date that the charts show.
 pub fn Atlas.peak_day(self, stop: Stop, heading: Heading, year: Size) -> Int {
+  claim -5 <= @peak_tenths(stop, heading, year) - 10 * result < 5
+
   (@peak_tenths(stop, heading, year) + 5).floor_div(10)
 }
 
@@ -160,4 +163,19 @@ pub proof fn blooms_peak_earlier_each_year(
 ) {
   require next == year + 1
   claim atlas.peak_tenths(stop, heading, next) < atlas.peak_tenths(stop, heading, year)
+}
+
+// A peak can move by less than a day in a year, so its date may stay the same for a while.
+pub proof fn peak_dates_only_get_earlier(
+  atlas: Atlas,
+  stop: Stop,
+  heading: Heading,
+  year: Size,
+  later: Size,
+) {
+  require year < later
+  claim atlas.peak_day(stop, heading, later) <= atlas.peak_day(stop, heading, year)
+  claim if later >= year + 10 {
+    atlas.peak_day(stop, heading, later) < atlas.peak_day(stop, heading, year)
+  }
 }

@@ -1,3 +1,6 @@
+import ./calendar { Date }
+import ./food { bloom_growth }
+
 fn row_of(world: World, stop: Stop, size: (Int, Int)) -> Text {
   var frame = ink.blank(size.0, size.1)
   draw(edit frame, world, :aurora)
@@ -29,5 +32,49 @@ test "years later, a stop whose bloom has moved shows hungry birds, and how late
     passage = world.survey.latest(stop, :north, world.date) else panic("it was just found")
     row = row_of(world, stop, (80, 18))
     expect row.contains("△") and row.contains(ink.signed(passage.days_late))
+  }
+}
+
+fn text_of(runs: [Run]) -> Text { runs.map(run => run.text).join("") }
+
+// Finds the day near the birds' timetable on which most food grows. Of two, it's the later.
+fn richest_day(world: World, stop: Stop, heading: Heading, year: Size) -> Int {
+  due = heading.due_day(stop)
+  last = if stop.is_home() { due + 50 } else { due }
+  var best = 0, most = 0
+  for day in last - 50..=last {
+    growth = bloom_growth(world.atlas, stop, Date { year, day: day.floor_mod(year_days) })
+    if growth >= most { (best, most) = (day, growth) }
+  }
+
+  best
+}
+
+test "the date that's shown for a peak is when most food grows, and it never gets later" {
+  var world = World(each(1, 2))
+  for _ in 0..8 {
+    for _ in 0..year_days { world.live_day() }
+    for stop in Stop.all {
+      for heading in Heading.all.filter(heading => heading.calls_at(stop)) {
+        year = world.survey.latest(stop, heading, world.date)?.year else world.date.year
+        peak = richest_day(world, stop, heading, year)
+        expect text_of(describe_passage(world, stop, heading)).contains("Peak {day_text(peak)}.")
+        expect peak <= richest_day(world, stop, heading, year - 1)
+      }
+    }
+  }
+}
+
+test "the shift that's promised for next year is how far each of the stop's blooms then moves" {
+  var world = World(1)
+  for _ in 0..each(0, 12) * year_days { world.live_day() }
+  year = world.date.year
+  for stop in Stop.all {
+    for heading in Heading.all {
+      tenths = world.atlas.peak_tenths(stop, heading, year)
+        - world.atlas.peak_tenths(stop, heading, year + 1)
+      days = (F64(tenths) / 10.0).to_fixed(1)
+      expect text_of(describe(world, stop)[0]).ends_with("it blooms {days} days earlier.")
+    }
   }
 }

@@ -1,6 +1,8 @@
 // The food at a stop: how it blooms, dwindles and is eaten.
 import ./atlas { Atlas, Heading, Stop }
-import ./calendar { Date, days_after }
+import ./calendar { Date, Day, tenths_after }
+
+part food_proofs
 
 // Food is measured by the fat that it makes, in hundredths of a gram.
 pub type Food = Size
@@ -28,20 +30,27 @@ data Bloom { half_days: Int, peak_growth: Int }
 const passing_bloom = Bloom { half_days: 22, peak_growth: 1_500_000 }
 const summer_bloom = Bloom { half_days: 110, peak_growth: 1_800_000 }
 
-fn Bloom.growth(self, days_from_peak: Int) -> Food {
-  if days_from_peak.abs() >= @half_days { return 0 }
-  whole = @half_days * @half_days
-  height = whole - days_from_peak * days_from_peak
+fn Bloom.growth(self, tenths_from_peak: Int) -> Food {
+  claim if self == passing_bloom or self == summer_bloom { result == curve(self, tenths_from_peak) }
+
+  half = 10 * @half_days
+  if tenths_from_peak.abs() >= half { return 0 }
+  whole = half * half
+  height = whole - tenths_from_peak * tenths_from_peak
   @peak_growth * height / whole * height / whole
 }
 
-// The food that a stop's blooms add on one day.
+// The food that a stop's blooms add on one day. It follows the exact peak and not the rounded date,
+// or a bloom that moves by less than a day would often not move at all.
 pub fn bloom_growth(atlas: Atlas, stop: Stop, date: Date) -> Food {
+  claim never panics
+  claim result == growth_for(atlas, stop, :north, date) + growth_for(atlas, stop, :south, date)
+
   bloom = if stop.is_home() { summer_bloom } else { passing_bloom }
   var growth = 0
   for heading in Heading.all {
     if not heading.calls_at(stop) { continue }
-    growth += bloom.growth(days_after(atlas.peak_day(stop, heading, date.year), date.day))
+    growth += bloom.growth(tenths_after(atlas.peak_tenths(stop, heading, date.year), 10 * date.day))
   }
 
   growth

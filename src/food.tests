@@ -40,3 +40,21 @@ test "a bloom grows fastest on its peak day, even once that has moved into the y
   peak = atlas.peak_day(:jade, :north, year).floor_mod(360)
   expect bloom_growth(atlas, :jade, Date { year, day: peak }) == passing_bloom.peak_growth
 }
+
+// The food once followed the rounded date, and so stood still in about half of the years.
+test "the food comes earlier even in a year when its peak keeps its date" {
+  atlas = Atlas(1)
+  var kept_dates = 0
+  for stop in Stop.all {
+    heading: Heading = if stop is :nether { :south } else { :north }
+    for year in 0..25 {
+      peak = atlas.peak_day(stop, heading, year)
+      if atlas.peak_day(stop, heading, year + 1) == peak { kept_dates += 1 }
+      day = peak - 12
+      expect bloom_growth(atlas, stop, Date { year: year + 1, day })
+        > bloom_growth(atlas, stop, Date { year, day })
+    }
+  }
+
+  expect kept_dates > 0
+}
