@@ -34,7 +34,7 @@ A flock can cross two or three bands of stops on a full load of fat, so reserves
 
 ## What's proved
 - A flock sets off only for a stop that it remembers or can see, and only if its fat would last the distance in the wind where it is. It lands nowhere else. When it looks for a stop ahead, it finds one if any meets those conditions.
-- A meal never takes more than the stop holds, and the stop loses just what's eaten. A flock gains no more fat than the food that it took from its stop.
+- Each day, all the flocks at a stop together eat no more than it held that morning, and it keeps what they don't eat. What they eat pays exactly for their upkeep, their change in fat and their chicks' meals, except that birds with no fat left go short. A flock stops eating only when it's full, can catch no more or has emptied the stop. It gains nothing in flight, and no more chicks fledge than were fed.
 - Every finished year has a census, which equals the last plus chicks minus losses. On every day, the last census plus the year's chicks minus its losses is the number of birds in the flocks.
 - No more than three stops are protected at once. A spare reserve can always be placed, and placing or lifting one changes no other stop's protection.
 - A flock never leaves a summer home before its day in the calendar.

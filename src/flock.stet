@@ -7,6 +7,8 @@ import ./food { Catch, Shoal }
 import ./route { Fat, Memory, Outlook, Prospect, airspeed, flight_burn, max_fat, sight }
 import ./wind { Wind }
 
+part flock_rules
+
 // The fat that a day at a stop burns.
 pub const upkeep = 150
 
@@ -77,7 +79,7 @@ pub data DayReport { chicks: Size, losses: Losses }
 
 // A flock begins in the far south, and has learned some of the stops from its parents.
 pub fn Flock.new(birds: Size, lag: Lag, edit rng: random.Rng) -> Flock {
-  claim result.birds == birds
+  claim result.birds == birds and result.brood_food == 0
 
   memories = [inherited_memory(:north, edit rng), inherited_memory(:south, edit rng)]
 
@@ -138,11 +140,21 @@ pub fn Flock.live_day(
       and (stay.stop != :aurora or not 60 <= around.date.day - @lag < 225)
   }
 
-  // Any fat that its birds gain comes out of the food at the stop where it rests.
-  claim match old @activity {
-    :resting(stay) => (@fat - old @fat) * old @birds
-      <= (old shoals)[Int(stay.stop)].stock - shoals[Int(stay.stop)].stock
-    :flying(_) => @fat <= old @fat
+  // Each stop loses just the food that the flock used there, so only the one where it rests loses
+  // any.
+  claim every stop: Stop {
+    least_eaten(old self, self, stop)
+      <= (old shoals)[Int(stop)].stock - shoals[Int(stop)].stock
+      <= food_used(old self, self, stop)
+  }
+
+  claim gains_only_by_feeding(old self, self, around.date.day)
+  claim result.chicks <= (old self).chicks_fed(around.date.day)
+
+  // It stops eating only when it's full, can catch no more or has emptied the stop.
+  claim if old @activity is :resting(stay) and @fat < max_fat {
+    (before, after) = ((old shoals)[Int(stay.stop)], shoals[Int(stay.stop)])
+    before.stock - after.stock == before.catch_rate() * old @birds or after.stock < old @birds
   }
 
   if around.date.day == 0 { @forget_old_stops(around.date.year) }

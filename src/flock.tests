@@ -55,6 +55,30 @@ test "a flock that reaches the colony late raises fewer chicks" {
   expect late.live(180, 210, plenty).chicks == late.birds * 10 / 110
 }
 
+test "a day's catch is shared exactly among upkeep, fat and the chicks" {
+  fat = each(100, parent_fat - 100, parent_fat, max_fat)
+  stock = each(100_000, 1_000_000, plenty)
+  var flock = flock_at(:aurora, :north, fat), rng = random.new(1)
+  var shoals = [Shoal(stock); stop_count]
+  wind = Wind(random.new(1))
+  around = Surroundings {
+    date: Date { year: 0, day: 170 },
+    atlas: globe,
+    wind,
+    catches: [0; stop_count],
+  }
+
+  _ = flock.live_day(around, edit shoals, edit rng)
+  eaten = stock - shoals[Int(Stop.aurora)].stock
+  expect flock.fat == max(fat + eaten / 1000 - upkeep - flock.brood_food, 0)
+  expect eaten > 0 and shoals[1..].all(shoal => shoal.stock == stock)
+}
+
+test "a thin flock at a bare colony raises no chicks" {
+  var flock = flock_at(:aurora, :north, parent_fat)
+  expect flock.live(150, 210, 0).chicks == 0 and flock.birds > 0
+}
+
 test "a flock with too little fat to go on stays and starves" {
   var flock = flock_at(:jade, :north, 900)
   expect flock.live(80, 100, 0).losses.starved > 200

@@ -71,7 +71,18 @@ pub proof fn protection_never_costs_food(stock: Food) {
   claim left_overnight(stock, true) >= left_overnight(stock, false)
 }
 
+// So food above the lean stock comes only from a bloom.
+pub proof fn food_only_recovers_to_the_lean_stock(stock: Food, is_protected: Bool) {
+  claim min(stock, lean_stock) <= left_overnight(stock, is_protected) <= max(stock, lean_stock)
+}
+
+pub spec fn Shoal.stock_by_morning(self, growth: Int, is_protected: Bool) -> Int {
+  left_overnight(@stock, is_protected) + growth
+}
+
 pub fn Shoal.pass_day(edit self, growth: Food, is_protected: Bool) {
+  claim @stock == (old self).stock_by_morning(growth, is_protected)
+
   @stock = left_overnight(@stock, is_protected) + growth
 }
 

@@ -3,11 +3,13 @@ import random
 import ./atlas { Atlas, Stop, per_stop, stop_count }
 import ./calendar { Date, year_days }
 import ./census { Ledger }
-import ./flock { Flock, Surroundings }
+import ./flock { Flock, Surroundings, food_used, least_eaten }
 import ./food { Shoal, bloom_growth }
 import ./reserves { Reserves }
 import ./survey { Survey }
 import ./wind { Wind }
+
+part world_rules
 
 pub const flock_count = 12
 
@@ -67,6 +69,14 @@ pub fn World.birds(self) -> Size { @flocks.sum(flock => flock.birds) }
 pub fn World.toggle_reserve(edit self, stop: Stop) { @reserves.toggle(stop) }
 
 pub fn World.live_day(edit self) {
+  claim @flocks.size == old @flocks.size
+
+  // All the flocks at a stop live on the food that it held that morning, and it keeps the rest.
+  claim every stop: Stop {
+    taken = (old self).morning_stock(stop) - @shoals[Int(stop)].stock
+    feeds(taken, stop, old @flocks, @flocks, @flocks.size)
+  }
+
   @wind.pass_day()
   for stop in Stop.all {
     @shoals[Int(stop)].pass_day(bloom_growth(@atlas, stop, @date), @reserves.covers(stop))
@@ -74,10 +84,29 @@ pub fn World.live_day(edit self) {
 
   catches = per_stop(stop => @shoals[Int(stop)].catch_rate())
   around = Surroundings { date: @date, atlas: @atlas, wind: @wind, catches }
+  spec morning = @shoals
+  prove every stop: Stop { morning[Int(stop)].stock == (old self).morning_stock(stop) }
   for at in 0..@flocks.size {
-    if @flocks[at].birds == 0 { continue }
-    report = @flocks[at].live_day(around, edit @shoals, edit @rng)
-    @ledger.record(report.chicks, report.losses)
+    invariant @flocks.size == old @flocks.size
+    invariant every later in at..@flocks.size { @flocks[later] == (old @flocks)[later] }
+    invariant every stop: Stop {
+      feeds(morning[Int(stop)].stock - @shoals[Int(stop)].stock, stop, old @flocks, @flocks, at)
+    }
+
+    spec flocks = @flocks
+    spec shoals = @shoals
+    if @flocks[at].birds > 0 {
+      report = @flocks[at].live_day(around, edit @shoals, edit @rng)
+      @ledger.record(report.chicks, report.losses)
+    }
+
+    prove every stop: Stop {
+      feeds(morning[Int(stop)].stock - @shoals[Int(stop)].stock, stop, old @flocks, @flocks, at + 1)
+    } by {
+      (first, was, now) =
+        (morning[Int(stop)].stock, shoals[Int(stop)].stock, @shoals[Int(stop)].stock)
+      feeds_one_more(stop, old @flocks, flocks, @flocks, at, first - was, was - now)
+    }
   }
 
   @survey.observe(@atlas, @date, @flocks, catches)

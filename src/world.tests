@@ -1,14 +1,18 @@
 import ./census { Losses }
+import ./flock { upkeep }
 
-// A world with one tern left, which can't raise a chick. `luck` decides when it dies.
-pub fn with_one_tern(luck: u32) -> World {
+// Globe 1 as year 1 begins, but with flocks of these sizes.
+fn with_flocks(sizes: [Size; flock_count], luck: u32) -> World {
   world = World(1)
   var rng = random.new(luck)
-  flocks = List.filled_by(flock_count, at => Flock(if at == 0 { 1 } else { 0 }, 0, edit rng))
+  flocks = sizes.map(birds => Flock(birds, 0, edit rng))
   var ledger = world.ledger
-  ledger.record(0, Losses { starved: world.birds() - 1 })
+  ledger.record(sizes.sum(), Losses { starved: world.birds() })
   World { ..world, flocks, ledger, rng }
 }
+
+// A world with one tern left, which can't raise a chick. `luck` decides when it dies.
+pub fn with_one_tern(luck: u32) -> World { with_flocks([1, 0, 0, 0, 0, 0, 0, 0, 0, 0, 0, 0], luck) }
 
 fn after_years(years: Int, seed: u32, protected: [Stop]) -> World {
   var world = World(seed)
@@ -76,6 +80,21 @@ test "however reserves are moved, each census is a true count, and fat comes onl
       expect census.birds == last_count + census.chicks - census.losses.total()
       last_count = census.birds
     }
+  }
+}
+
+test "when twelve flocks need more than a stop holds, they share what's there and burn fat for the rest" {
+  var world = with_flocks([20_000; flock_count], 1)
+  for _ in 0..10 {
+    before = copy world
+    world.live_day()
+    var needed = 0, burned = 0
+    for at, flock in before.flocks {
+      needed += flock.birds * upkeep
+      burned += flock.birds * (flock.fat - world.flocks[at].fat)
+    }
+
+    expect burned > 0 and food_eaten(before, world, :nether) + burned == needed
   }
 }
 
