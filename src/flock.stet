@@ -134,6 +134,8 @@ pub fn Flock.live_day(
     (:resting(before), :resting(stay)) => stay.stop == before.stop
   }
 
+  claim remembers_only_visits(old self, self, around.date)
+
   // It never leaves a home before its day in the calendar.
   claim if @activity is :flying(_) and old @activity is :resting(stay) {
     (stay.stop != :nether or 60 <= around.date.day - @lag < 225)
@@ -178,10 +180,17 @@ pub fn Flock.live_day(
 }
 
 fn Flock.forget_old_stops(edit self, year: Size) {
-  for edit memory in @memories {
-    for edit recollection in memory {
-      if recollection is some(visit) and year - visit.year > memory_years { recollection = none }
-    }
+  forget_old_visits(edit @memories[Int(Heading.north)], year)
+  forget_old_visits(edit @memories[Int(Heading.south)], year)
+}
+
+fn forget_old_visits(edit memory: [Recollection?; stop_count], year: Size) {
+  claim every at, was in old memory {
+    memory[at] == if was is some(visit) and year - visit.year > memory_years { none } else { was }
+  }
+
+  for edit recollection in memory {
+    if recollection is some(visit) and year - visit.year > memory_years { recollection = none }
   }
 }
 

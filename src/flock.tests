@@ -113,6 +113,39 @@ test "a flock remembers a stop for that season only, and forgets it after stayin
   expect flock.remembered_catch(:jade, :north) is none
 }
 
+test "a flock remembers just the stops that it has left, on the headings that it landed on" {
+  var flock = flock_at(:nether, :south, max_fat), left = Set<(Stop, Heading)>()
+  for day in 0..360 {
+    before = flock.activity
+    _ = flock.live(day, day, plenty)
+    if before is :resting(stay) and flock.activity is :flying(_) {
+      left.add((stay.stop, stay.heading))
+    }
+
+    for stop in Stop.all {
+      for heading in Heading.all {
+        expect (flock.remembered_catch(stop, heading) is not none) == left.has((stop, heading))
+      }
+    }
+  }
+
+  expect left.size >= 4
+}
+
+test "a new flock knows the way home, and about half of the other stops" {
+  var rng = random.new(1)
+  flocks = List.filled_by(200, _ => Flock(300, 0, edit rng))
+  heading = each(Heading.all)
+  for stop in Stop.all {
+    knowing = flocks.count(flock => flock.remembered_catch(stop, heading) is not none)
+    if stop.is_home() {
+      expect knowing == if stop == heading.goal { 200 } else { 0 }
+    } else {
+      expect 70 <= knowing <= 130
+    }
+  }
+}
+
 test "fat, the wind and the date decide whether a flock lingers" {
   ready = Outlook {
     here: :jade,

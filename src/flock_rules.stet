@@ -2,8 +2,37 @@
 // before the day with the flock after it.
 part of flock
 
+// The rules that the world claims of each of its flocks. One that has died out never changes.
+pub spec fn keeps_rules(before: Flock, after: Flock, date: Date) -> Bool {
+  opaque
+  if before.birds == 0 { return after == before }
+  remembers_only_visits(before, after, date) and gains_only_by_feeding(before, after, date.day)
+}
+
 pub spec fn Flock.rests_at(self, stop: Stop) -> Bool {
   @birds > 0 and @activity is :resting(stay) and stay.stop == stop
+}
+
+// A flock gains a memory only of the stop that it leaves, for the season that it landed in. It
+// loses one only at New Year, after staying away for more than four years.
+spec fn remembers_only_visits(before: Flock, after: Flock, date: Date) -> Bool {
+  every heading: Heading {
+    every stop: Stop {
+      was = before.memories[Int(heading)][Int(stop)]
+      now = after.memories[Int(heading)][Int(stop)]
+      is_leaving = before.activity is :resting(stay)
+        and stay.stop == stop
+        and stay.heading == heading
+        and after.activity is :flying(_)
+      if is_leaving {
+        now is some(visit) and visit.year == date.year
+      } else if date.day == 0 and was is some(visit) and date.year - visit.year > 4 {
+        now is none
+      } else {
+        now == was
+      }
+    }
+  }
 }
 
 // All that a flock used in a day at a stop: its upkeep, its gain in fat and its chicks' meals.

@@ -3,7 +3,7 @@ import random
 import ./atlas { Atlas, Stop, per_stop, stop_count }
 import ./calendar { Date, year_days }
 import ./census { Ledger }
-import ./flock { Flock, Surroundings, food_used, least_eaten }
+import ./flock { Flock, Surroundings, food_used, keeps_rules, least_eaten }
 import ./food { Shoal, bloom_growth }
 import ./reserves { Reserves }
 import ./survey { Survey }
@@ -30,6 +30,10 @@ pub type World {
   claim @flocks.sum(flock => flock.birds) == @ledger.balance()
   // Every finished year has its census.
   claim @ledger.years.size == @date.year
+  // Only a day's passing changes anything but the reserves, so its claims cover all that happens.
+  claim every method except [live_day] {
+    identical(self, World { ..old self, reserves: @reserves })
+  }
 
 // Returns the world as year 1 begins. Year 0 has been lived with no reserves, so that the player
 // has a year's records to go on. Now and then a run of headwinds ruins that year, and the player
@@ -70,6 +74,7 @@ pub fn World.toggle_reserve(edit self, stop: Stop) { @reserves.toggle(stop) }
 
 pub fn World.live_day(edit self) {
   claim @flocks.size == old @flocks.size
+  claim every at, flock in @flocks { keeps_rules((old @flocks)[at], flock, old @date) }
 
   // All the flocks at a stop live on the food that it held that morning, and it keeps the rest.
   claim every stop: Stop {
@@ -88,6 +93,7 @@ pub fn World.live_day(edit self) {
   prove every stop: Stop { morning[Int(stop)].stock == (old self).morning_stock(stop) }
   for at in 0..@flocks.size {
     invariant @flocks.size == old @flocks.size
+    invariant every done in 0..at { keeps_rules((old @flocks)[done], @flocks[done], @date) }
     invariant every later in at..@flocks.size { @flocks[later] == (old @flocks)[later] }
     invariant every stop: Stop {
       feeds(morning[Int(stop)].stock - @shoals[Int(stop)].stock, stop, old @flocks, @flocks, at)
