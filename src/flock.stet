@@ -5,7 +5,7 @@ import ./calendar { Date, Day, days_after }
 import ./census { Losses }
 import ./food { Catch, Shoal }
 import ./route { Fat, Memory, Outlook, Prospect, airspeed, flight_burn, max_fat, sight }
-import ./wind { Wind }
+import ./wind { Tailwind, Wind }
 
 part flock_rules
 
@@ -109,13 +109,6 @@ pub fn Flock.remembered_catch(self, stop: Stop, heading: Heading) -> Catch? {
   @memories[Int(heading)][Int(stop)]?.catch_rate
 }
 
-spec fn Flock.may_fly(self, leg: Leg, around: Surroundings) -> Bool {
-  distance = around.atlas.distance(leg.from, leg.prospect.stop)
-  knows = distance <= sight or @memories[Int(leg.heading)][Int(leg.prospect.stop)] is not none
-  knows
-    and @fat / flight_burn * (airspeed + around.wind.tailwind(leg.from, leg.heading)) >= distance
-}
-
 // This is the only way that a flock changes, so its claims cover all that a flock does.
 pub fn Flock.live_day(
   edit self,
@@ -126,15 +119,24 @@ pub fn Flock.live_day(
   require @birds > 0
   claim @birds == old @birds + result.chicks - result.losses.total()
 
-  // It sets off only for a stop that it knows and expects to reach, and lands only at that stop.
-  claim match (old @activity, @activity) {
-    (:resting(stay), :flying(leg)) => leg.from == stay.stop and @may_fly(leg, around)
-    (:flying(before), :flying(leg)) => leg.prospect.stop == before.prospect.stop
-    (:flying(leg), :resting(stay)) => stay.stop == leg.prospect.stop
-    (:resting(before), :resting(stay)) => stay.stop == before.stop
-  }
-
+  claim travels_by_the_rules(old self, self, around.date.day, around.atlas, around.wind)
   claim remembers_only_visits(old self, self, around.date)
+
+  // While the wind is no worse than one that its fat would last in, it loses no bird over the sea,
+  // and its fat would still last.
+  claim every expected: Tailwind {
+    if old @activity is :flying(leg)
+        and (old self).would_finish(leg, around.atlas, expected)
+        and around.wind.tailwind(leg.from, leg.heading) >= expected
+        and around.wind.tailwind(leg.prospect.stop, leg.heading) >= expected {
+      result.losses.exhausted == 0
+        and if @activity is :flying(rest) {
+          @would_finish(rest, around.atlas, expected)
+        } else {
+          true
+        }
+    }
+  }
 
   // It never leaves a home before its day in the calendar.
   claim if @activity is :flying(_) and old @activity is :resting(stay) {

@@ -3,14 +3,76 @@
 part of flock
 
 // The rules that the world claims of each of its flocks. One that has died out never changes.
-pub spec fn keeps_rules(before: Flock, after: Flock, date: Date) -> Bool {
+pub spec fn keeps_rules(before: Flock, after: Flock, date: Date, atlas: Atlas, wind: Wind) -> Bool {
   opaque
   if before.birds == 0 { return after == before }
-  remembers_only_visits(before, after, date) and gains_only_by_feeding(before, after, date.day)
+  travels_by_the_rules(before, after, date.day, atlas, wind)
+    and remembers_only_visits(before, after, date)
+    and gains_only_by_feeding(before, after, date.day)
 }
 
 pub spec fn Flock.rests_at(self, stop: Stop) -> Bool {
   @birds > 0 and @activity is :resting(stay) and stay.stop == stop
+}
+
+// Whether a stop lies ahead, the flock sees or remembers it, and its fat would last the distance in
+// the wind where it is.
+spec fn Flock.may_fly(
+  self,
+  from: Stop,
+  to: Stop,
+  heading: Heading,
+  atlas: Atlas,
+  wind: Wind,
+) -> Bool {
+  distance = atlas.distance(from, to)
+  is_ahead = if heading is :north { to.band < from.band } else { to.band > from.band }
+  knows = distance <= sight or @memories[Int(heading)][Int(to)] is not none
+  is_ahead and knows and @fat / flight_burn * (airspeed + wind.tailwind(from, heading)) >= distance
+}
+
+spec fn Flock.would_finish(self, leg: Leg, atlas: Atlas, tailwind: Int) -> Bool {
+  0
+    < atlas.distance(leg.from, leg.prospect.stop) - leg.flown
+    <= @fat / flight_burn * (airspeed + tailwind)
+}
+
+// A flock sets off only the way that its calendar says, for a stop that it may fly to, and lands
+// there once it has flown the distance. It stays at a home, or for want of a stop in reach, only if
+// it may fly to none.
+spec fn travels_by_the_rules(
+  before: Flock,
+  after: Flock,
+  day: Day,
+  atlas: Atlas,
+  wind: Wind,
+) -> Bool {
+  heading: Heading = if 60 <= day - before.lag < 225 { :north } else { :south }
+  after.lag == before.lag and match (before.activity, after.activity) {
+    (:resting(stay), :flying(leg)) => leg.from == stay.stop
+      and leg.heading == heading
+      and leg.flown == 0
+      and after.may_fly(stay.stop, leg.prospect.stop, heading, atlas, wind)
+      and leg.prospect.is_seen == (atlas.distance(stay.stop, leg.prospect.stop) <= sight)
+    (:flying(leg), :flying(rest)) => rest == Leg { ..leg, flown: rest.flown }
+      and leg.flown < rest.flown <= furthest_flown(leg, wind)
+      and rest.flown < atlas.distance(leg.from, leg.prospect.stop)
+    (:flying(leg), :resting(stay)) => stay.stop == leg.prospect.stop
+      and stay.heading == leg.heading
+      and furthest_flown(leg, wind) >= atlas.distance(leg.from, stay.stop)
+    (:resting(earlier), :resting(stay)) => {
+      is_stuck = every to in Stop.all { not after.may_fly(stay.stop, to, heading, atlas, wind) }
+      may_linger = stay.stop is not (:aurora | :nether) and stay.reason is not :nothing_in_reach
+      stay.stop == earlier.stop and stay.heading == earlier.heading and (may_linger or is_stuck)
+    }
+  }
+}
+
+// How far along a leg one more day could take a flock, in the better of the winds at its two ends.
+spec fn furthest_flown(leg: Leg, wind: Wind) -> Int {
+  leg.flown
+    + airspeed
+    + max(wind.tailwind(leg.from, leg.heading), wind.tailwind(leg.prospect.stop, leg.heading))
 }
 
 // A flock gains a memory only of the stop that it leaves, for the season that it landed in. It

@@ -44,6 +44,11 @@ pub fn flight_cost(distance: Distance, tailwind: Tailwind) -> Int {
 
 // Returns what the flock knows of a stop, or none if it neither sees nor remembers it.
 pub fn Outlook.prospect(self, atlas: Atlas, stop: Stop) -> Prospect? {
+  // It knows today's fishing only at a stop in sight.
+  claim if result is some(known) and atlas.distance(@here, stop) > sight {
+    @memory[Int(stop)] == known.catch_rate
+  }
+
   distance = atlas.distance(@here, stop)
   is_seen = distance <= sight
   catch_rate = if is_seen { @catches[Int(stop)] } else { try @memory[Int(stop)] }
@@ -74,6 +79,7 @@ pub spec fn Outlook.may_choose(self, atlas: Atlas, stop: Stop) -> Bool {
 // Returns the most appealing stop ahead that the flock knows and expects to reach.
 pub fn Outlook.choose(self, atlas: Atlas) -> Prospect? {
   claim if result is some(chosen) { @may_choose(atlas, chosen.stop) }
+  claim if result is some(chosen) { @prospect(atlas, chosen.stop) == chosen }
   claim if result is none {
     every stop in Stop.all { not @may_choose(atlas, stop) }
   }

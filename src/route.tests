@@ -29,6 +29,32 @@ test "a stop out of sight is chosen by memory, and not by what's there today" {
   expect outlook.choose(globe)?.stop == :jade
 }
 
+test "the fishing at stops out of sight never changes a flock's choice" (
+  outlook: Outlook,
+  others: [Catch; stop_count],
+) {
+  fat = each(outlook.fat, max_fat)
+  var changed = Outlook { ..outlook, fat }
+  for stop in Stop.all {
+    if globe.distance(outlook.here, stop) > sight { changed.catches[Int(stop)] = others[Int(stop)] }
+  }
+
+  expect changed.choose(globe) == Outlook { ..outlook, fat }.choose(globe)
+}
+
+test "on every globe, a flock sees the next stop along its coast, and none beyond that band" (
+  seed: u32,
+) {
+  atlas = Atlas(seed)
+  for from in Stop.all {
+    for to in Stop.all {
+      bands = (from.band - to.band).abs()
+      if bands == 1 and from.coast == to.coast { expect atlas.distance(from, to) <= sight }
+      if bands > 1 { expect atlas.distance(from, to) > sight }
+    }
+  }
+}
+
 test "a headwind or a lack of fat puts a good stop out of reach" {
   var outlook = setting_out()
   outlook.memory[Int(Stop.jade)] = 700

@@ -73,8 +73,12 @@ pub fn World.birds(self) -> Size { @flocks.sum(flock => flock.birds) }
 pub fn World.toggle_reserve(edit self, stop: Stop) { @reserves.toggle(stop) }
 
 pub fn World.live_day(edit self) {
+  claim @date.year * 360 + @date.day == old @date.year * 360 + old @date.day + 1
+  claim identical(@atlas, old @atlas)
   claim @flocks.size == old @flocks.size
-  claim every at, flock in @flocks { keeps_rules((old @flocks)[at], flock, old @date) }
+  claim every at, flock in @flocks {
+    keeps_rules((old @flocks)[at], flock, old @date, @atlas, @wind)
+  }
 
   // All the flocks at a stop live on the food that it held that morning, and it keeps the rest.
   claim every stop: Stop {
@@ -93,7 +97,10 @@ pub fn World.live_day(edit self) {
   prove every stop: Stop { morning[Int(stop)].stock == (old self).morning_stock(stop) }
   for at in 0..@flocks.size {
     invariant @flocks.size == old @flocks.size
-    invariant every done in 0..at { keeps_rules((old @flocks)[done], @flocks[done], @date) }
+    invariant every done in 0..at {
+      keeps_rules((old @flocks)[done], @flocks[done], @date, @atlas, @wind)
+    }
+
     invariant every later in at..@flocks.size { @flocks[later] == (old @flocks)[later] }
     invariant every stop: Stop {
       feeds(morning[Int(stop)].stock - @shoals[Int(stop)].stock, stop, old @flocks, @flocks, at)
