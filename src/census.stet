@@ -33,6 +33,10 @@ pub type Ledger {
         - census.losses.starved
         - census.losses.exhausted
   }
+  // A census that has been taken is never changed.
+  claim every method {
+    @founders == old @founders and (old @years).is_prefix_of(@years)
+  }
 
 pub fn Ledger.new(founders: Size) -> Ledger { Ledger { founders } }
 
@@ -46,6 +50,10 @@ pub spec fn Ledger.balance(self) -> Int {
 pub fn Ledger.record(edit self, chicks: Size, losses: Losses) {
   claim @balance() == (old self).balance() + chicks - losses.total()
   claim @years == old @years
+  claim @chicks == old @chicks + chicks
+  claim @losses.aged == old @losses.aged + losses.aged
+    and @losses.starved == old @losses.starved + losses.starved
+    and @losses.exhausted == old @losses.exhausted + losses.exhausted
 
   @chicks += chicks
   @losses = @losses.plus(losses)

@@ -118,6 +118,8 @@ pub fn Flock.live_day(
 ) -> DayReport {
   require @birds > 0
   claim @birds == old @birds + result.chicks - result.losses.total()
+  claim if result.losses.starved > 0 { @activity is :resting(_) and @fat < hungry_fat }
+  claim if result.losses.exhausted > 0 { old @activity is :flying(_) and old @fat < flight_burn }
 
   claim travels_by_the_rules(old self, self, around.date.day, around.atlas, around.wind)
   claim remembers_only_visits(old self, self, around.date)

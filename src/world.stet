@@ -86,6 +86,14 @@ pub fn World.live_day(edit self) {
     feeds(taken, stop, old @flocks, @flocks, @flocks.size)
   }
 
+  // The ledger gets just what each flock reports, so a chick and a loss can't cancel out.
+  claim before Ledger.record(_, chicks, losses) {
+    last Flock.live_day returned report and report.chicks == chicks and report.losses == losses
+  }
+
+  claim Ledger.record.calls.size == Flock.live_day.calls.size
+  claim @ledger.founders == old @ledger.founders and (old @ledger.years).is_prefix_of(@ledger.years)
+
   @wind.pass_day()
   for stop in Stop.all {
     @shoals[Int(stop)].pass_day(bloom_growth(@atlas, stop, @date), @reserves.covers(stop))

@@ -1,5 +1,5 @@
 import ./census { Losses }
-import ./flock { upkeep }
+import ./flock { fledging_day, upkeep }
 
 // Globe 1 as year 1 begins, but with flocks of these sizes.
 fn with_flocks(sizes: [Size; flock_count], luck: u32) -> World {
@@ -71,6 +71,10 @@ test "however reserves are moved, each census is a true count, and fat comes onl
       world.live_day()
       for place in Stop.all {
         expect fat_gained(before, world, place) <= food_eaten(before, world, place)
+      }
+
+      if before.date.day != fledging_day and world.date.day != 0 {
+        expect world.ledger.chicks == before.ledger.chicks
       }
 
       if world.date.day != 0 { continue }
