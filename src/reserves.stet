@@ -13,14 +13,23 @@ pub type Refusal = none_left | fixed_until_new_year
 
 pub type Reserves { placed: List<Reserve> = [] }
   claim @placed.size <= max_reserves
+  // No stop ties up two reserves.
+  claim every stop: Stop { @placed.count(reserve => reserve.stop == stop) <= 1 }
 
-pub fn Reserves.new() -> Reserves { Reserves {} }
+pub fn Reserves.new() -> Reserves {
+  claim result.spare() == 3
+  claim every stop: Stop { not result.covers(stop) }
+
+  Reserves {}
+}
 
 pub fn Reserves.spare(self) -> Int { max_reserves - @placed.size }
 
 pub fn Reserves.covers(self, stop: Stop) -> Bool { @placed.any(reserve => reserve.stop == stop) }
 
 pub fn Reserves.standing(self, stop: Stop) -> Standing? {
+  claim (result is not none) == @covers(stop)
+
   @placed.first_where(reserve => reserve.stop == stop)?.standing
 }
 
@@ -28,9 +37,19 @@ pub fn Reserves.standing(self, stop: Stop) -> Standing? {
 pub fn Reserves.toggle(edit self, stop: Stop) {
   claim if fails { identical(self, old self) }
   claim if not (old self).covers(stop) { succeeds == ((old self).spare() > 0) }
-  claim if succeeds and not (old self).covers(stop) { @covers(stop) }
+  claim if (old self).covers(stop) { fails == ((old self).standing(stop) == :fixed) }
+  claim if succeeds and not (old self).covers(stop) {
+    @covers(stop) and @standing(stop) == :new and @spare() == (old self).spare() - 1
+  }
+
+  claim if succeeds and (old self).covers(stop) {
+    not @covers(stop) and @spare() == (old self).spare() + 1
+  }
+
   claim every other: Stop {
-    if other != stop { @covers(other) == (old self).covers(other) }
+    if other != stop {
+      @covers(other) == (old self).covers(other) and @standing(other) == (old self).standing(other)
+    }
   }
 
   if @standing(stop) is some(standing) {
@@ -42,7 +61,20 @@ pub fn Reserves.toggle(edit self, stop: Stop) {
   }
 }
 
+// A night places and lifts no reserve. It fixes those that are new, and New Year's frees them all.
+pub spec fn Reserves.follows(self, yesterday: Reserves, is_new_year: Bool) -> Bool {
+  @spare() == yesterday.spare() and every stop: Stop {
+    match yesterday.standing(stop) {
+      none => @standing(stop) is none
+      some(:movable) => @standing(stop) == :movable
+      some(:new | :fixed) => @standing(stop) == if is_new_year { Standing.movable } else { :fixed }
+    }
+  }
+}
+
 pub fn Reserves.end_day(edit self, ends_year: Bool) {
+  claim @follows(old self, ends_year)
+
   for edit reserve in @placed {
     if ends_year {
       reserve.standing = :movable

@@ -30,6 +30,14 @@ pub type World {
   claim @flocks.sum(flock => flock.birds) == @ledger.balance()
   // Every finished year has its census.
   claim @ledger.years.size == @date.year
+  // Nothing lifts or frees a fixed reserve before New Year.
+  claim every method {
+    every stop: Stop {
+      if (old @reserves).standing(stop) == :fixed and @date.year == old @date.year {
+        @reserves.standing(stop) == :fixed
+      }
+    }
+  }
   // Only a day's passing changes anything but the reserves, so its claims cover all that happens.
   claim every method except [live_day] {
     identical(self, World { ..old self, reserves: @reserves })
@@ -75,6 +83,7 @@ pub fn World.toggle_reserve(edit self, stop: Stop) { @reserves.toggle(stop) }
 pub fn World.live_day(edit self) {
   claim @date.year * 360 + @date.day == old @date.year * 360 + old @date.day + 1
   claim identical(@atlas, old @atlas)
+  claim @reserves.follows(old @reserves, @date.day == 0)
   claim @flocks.size == old @flocks.size
   claim every at, flock in @flocks {
     keeps_rules((old @flocks)[at], flock, old @date, @atlas, @wind)
