@@ -71,3 +71,13 @@ pub fn draw(edit frame: Frame, lines: [List<Run>]) {
 test "every line of the help fits on its card" {
   expect help().all(runs => runs.sum(run => run.text.char_count()) <= card_columns - 2)
 }
+
+test judgment {
+  0   => "The last tern has gone."
+  39  => "The chain has come apart. A few terns still make the journey."
+  40  => "The chain is frayed, but it still reaches from pole to pole."
+  74  => "The chain is frayed, but it still reaches from pole to pole."
+  75  => "The chain has held."
+  99  => "The chain has held."
+  100 => "The chain has held, and the terns are thriving."
+}

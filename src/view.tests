@@ -1,6 +1,6 @@
 // A Session runs the view with no terminal.
 import ./atlas { Stop }
-import ./calendar { Date, term_years }
+import ./calendar { Date, term_years, year_days }
 import ./world { World, with_one_tern }
 
 type Player { app: App, session: ui.Session }
@@ -112,6 +112,15 @@ test "a player who protects nothing gets just what the comparison shows" {
   _ = player.press("5nnnnnnnn")
   expect player.sees("With no reserves there would be {player.app.world.birds().with_commas()}.")
   expect player.app.world.ledger.years == player.app.unprotected.ledger.years
+}
+
+test "the comparison is the globe with no reserves, whatever the player protects" {
+  var player = Player(), bare = World(1)
+  _ = player.press("jjjpjjpjjjjp5nnn")
+  for _ in 0..3 * year_days { bare.live_day() }
+  expect player.app.world.birds() != bare.birds()
+  expect player.sees("With no reserves there would be {bare.birds().with_commas()}.")
+  expect player.app.unprotected.ledger.years == bare.ledger.years
 }
 
 test "the game opens on the help, and no days pass behind it" {

@@ -77,6 +77,7 @@ fn main() {
   terminal = Exec.stream(child, :input) else panic("it has no terminal")
   var screen = tui.Pane.new(80, 24, 0)
   wait_for(terminal, edit screen, "You are warden")
+  wait_for(terminal, edit screen, "globe no. 2")
   terminal.add("\rp ".bytes)
   wait_for(terminal, edit screen, "a reserve until New Year")
 
