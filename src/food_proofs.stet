@@ -14,11 +14,8 @@ pub proof fn food_peaks_on_its_date(
   claim bloom_growth(atlas, stop, date) <= bloom_growth(atlas, stop, peak)
 
   near = from_peak(atlas, stop, heading, peak)
-  blooms_never_overlap(atlas, stop, peak)
   blooms_never_overlap(atlas, stop, date)
   prove near.abs() <= 5
-  prove near.abs() <= from_peak(atlas, stop, :north, date).abs()
-  prove near.abs() <= from_peak(atlas, stop, :south, date).abs()
   growth_falls_away(stop, near, from_peak(atlas, stop, :north, date))
   growth_falls_away(stop, near, from_peak(atlas, stop, :south, date))
 }
@@ -54,7 +51,7 @@ pub proof fn food_comes_earlier_each_year(
   growth_falls_away(stop, next, now)
   if next_year.day == (atlas.peak_day(stop, heading, next_year.year) - days).floor_mod(360) {
     prove -105 <= next <= -5
-    prove now == next - shift
+    prove now == next - shift  // This year the same day is further from the peak.
   }
 
   if this_year.day == (atlas.peak_day(stop, heading, this_year.year) + days).floor_mod(360) {
@@ -100,16 +97,15 @@ proof fn growth_falls_away(stop: Stop, near: Int, far: Int) {
   bloom = bloom_at(stop)
   (whole, high, low) = (height_at(bloom, 0), height_at(bloom, near), height_at(bloom, far))
   prove near * near <= far * far
-  prove low <= high
   (more, less) = (bloom.peak_growth * high / whole, bloom.peak_growth * low / whole)
-  prove 0 <= less <= more by { cases stop.is_home() }
+  prove 0 <= less <= more
   prove less * low <= more * low <= more * high
-  prove less * low / whole <= more * high / whole by { cases stop.is_home() }
   if near.abs() < far.abs() and near.abs() <= 105 {
     prove near * near < far * far and near * near <= 105 * 105
+
+    // This close to the peak, the two products differ by `whole` or more, so rounding can't hide
+    // it.
     prove low < high and more >= whole by { cases stop.is_home() }
-    prove more * low + more <= more * high
-    prove less * low / whole < more * high / whole by { cases stop.is_home() }
   }
 }
 

@@ -111,7 +111,6 @@ pub fn World.live_day(edit self) {
   catches = per_stop(stop => @shoals[Int(stop)].catch_rate())
   around = Surroundings { date: @date, atlas: @atlas, wind: @wind, catches }
   spec morning = @shoals
-  prove every stop: Stop { morning[Int(stop)].stock == (old self).morning_stock(stop) }
   for at in 0..@flocks.size {
     invariant @flocks.size == old @flocks.size
     invariant every done in 0..at {

@@ -36,5 +36,4 @@ proof fn feeds_one_more(
     i => least_eaten(before[i], now[i], stop),
   )
   sum_same(done, i => food_used(before[i], was[i], stop), i => food_used(before[i], now[i], stop))
-  prove range_list(0, at + 1) == done + [at]
 }
