@@ -1,4 +1,5 @@
 import ./flock { Stay }
+import ./food { bloom_growth }
 import ./world { World }
 
 test "the survey agrees with a diary of every landing" {
@@ -35,6 +36,46 @@ test "the survey agrees with a diary of every landing" {
     mean_day = F64(landed.sum(landing => landing.birds * landing.date.day)) / F64(birds)
     expect passage.birds == birds
     expect (F64(passage.days_late + world.atlas.peak_day(stop, :north, 12)) - mean_day).abs() <= 0.5
+  }
+}
+
+// The fishing at a stop before any bird has fed, on the day that's about to be lived.
+fn morning_catch(world: World, stop: Stop) -> Catch {
+  var shoal = copy world.shoals[Int(stop)]
+  shoal.pass_day(bloom_growth(world.atlas, stop, world.date), world.reserves.covers(stop))
+  shoal.catch_rate()
+}
+
+test "the survey has each stop's fishing on each morning of the last twelve months" {
+  var world = World(1), diary: [[Catch; year_days]; stop_count] = [[0; year_days]; stop_count]
+  world.toggle_reserve(:jade)
+  for _ in 0..year_days + 100 {
+    for stop in Stop.all {
+      diary[Int(stop)][world.date.day] = morning_catch(world, stop)
+    }
+
+    world.live_day()
+  }
+
+  expect world.survey.fishing == diary
+}
+
+test "a passage's fishing is the average over every day that each bird stayed" {
+  var world = World(1), bird_days = Map<Stop, Int>(), caught = Map<Stop, Int>()
+  for _ in 0..year_days {
+    catches = Stop.all.map(stop => morning_catch(world, stop))
+    world.live_day()
+    for flock in world.flocks {
+      :resting(Stay { stop, heading: :north, .. }) = flock.activity else continue
+      bird_days.get_or_insert(stop, 0) += flock.birds
+      caught.get_or_insert(stop, 0) += flock.birds * catches[Int(stop)]
+    }
+  }
+
+  expect bird_days.size > 1
+  for stop, days in bird_days {
+    expect world.survey.passage(stop, :north, 1)?.catch_rate
+      == caught.get(stop).map(total => total / days)
   }
 }
 

@@ -4,7 +4,7 @@ import ./atlas { Atlas, Stop, per_stop, stop_count }
 import ./calendar { Date, year_days }
 import ./census { Ledger }
 import ./flock { Flock, Surroundings, food_used, keeps_rules, least_eaten }
-import ./food { Shoal, bloom_growth }
+import ./food { Catch, Shoal, bloom_growth }
 import ./reserves { Reserves }
 import ./survey { Survey }
 import ./wind { Wind }
@@ -94,6 +94,10 @@ pub fn World.live_day(edit self) {
     taken = (old self).morning_stock(stop) - @shoals[Int(stop)].stock
     feeds(taken, stop, old @flocks, @flocks, @flocks.size)
   }
+
+  // The flocks and the wardens are shown the fishing that each stop really has that morning.
+  claim before Flock.live_day(_, shown, _, _) { (old self).is_morning_fishing(shown.catches) }
+  claim before Survey.observe(_, _, _, _, shown) { (old self).is_morning_fishing(shown) }
 
   // The ledger gets just what each flock reports, so a chick and a loss can't cancel out.
   claim before Ledger.record(_, chicks, losses) {

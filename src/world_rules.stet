@@ -6,6 +6,12 @@ spec fn World.morning_stock(self, stop: Stop) -> Int {
   @shoals[Int(stop)].stock_by_morning(bloom_growth(@atlas, stop, @date), @reserves.covers(stop))
 }
 
+spec fn World.is_morning_fishing(self, catches: [Catch; stop_count]) -> Bool {
+  every stop: Stop {
+    Size.of(@morning_stock(stop)) is some(stock) and catches[Int(stop)] == Shoal(stock).catch_rate()
+  }
+}
+
 // Whether `taken` is just the food that the first `count` flocks used at a stop.
 spec fn feeds(taken: Int, stop: Stop, before: [Flock], after: [Flock], count: Int) -> Bool {
   0 <= count <= min(before.size, after.size)
