@@ -35,6 +35,65 @@ test "years later, a stop whose bloom has moved shows hungry birds, and how late
   }
 }
 
+// Globe 1 in the autumn of year 12, when some blooms have left their birds behind.
+fn drifted_world() -> World {
+  var world = World(1)
+  for _ in 0..11 * year_days + 260 { world.live_day() }
+  world
+}
+
+test "each cell of a tall chart shows the food and the landings of its own days" {
+  world = drifted_world()
+  var frame = ink.blank(151, 32)  // This has 120 cells of three days each, from column 16.
+  draw(edit frame, world, :aurora)
+  rows = frame.text().lines().map(line => line.pad_end(151).char_list())
+  for at, month in months { expect rows[0][16 + 10 * at..][..3] == month.char_list() }
+
+  for stop in Stop.all {
+    for cell in 0..120 {
+      height = max(bloom_height(world.survey.fishing[Int(stop)][3 * cell + 1]), 1)
+      expect "{rows[1 + 2 * Int(stop)][16 + cell]}" == ink.eighths(height)
+
+      latest = world.survey.landings.last_where(
+        landing => landing.stop == stop and landing.date.day / 3 == cell
+      )
+      marks = match latest?.heading {
+        none => " "
+        some(:north) => "▲△"
+        some(:south) => "▼▽"
+      }
+
+      expect marks.char_list().has(rows[2 + 2 * Int(stop)][16 + cell])
+    }
+  }
+}
+
+test "where no birds came, the chart says how far the bloom has moved from their timetable" {
+  world = drifted_world()
+  layout = Layout(ink.blank(80, 18))
+  for stop in Stop.all.filter(stop => not stop.is_home()) {
+    for heading in Heading.all {
+      days = heading.due_day(stop) - richest_day(world, stop, heading, world.date.year)
+      expect lateness(world, stop, heading, none, layout, ink.night).text.trim() == "~{days}"
+    }
+  }
+}
+
+test "a stop's description says whether the birds landed before its peak or after it" {
+  world = drifted_world()
+  var sides = Set<Text>()
+  for stop in Stop.all {
+    passage = world.survey.latest(stop, :north, world.date) else continue
+    if passage.days_late.abs() < 2 { continue }
+    side = if passage.days_late > 0 { "after" } else { "before" }
+    sides.add(side)
+    gap = "landed {passage.days_late.abs()} days {side} it in year 12"
+    expect text_of(describe_passage(world, stop, :north)).contains(gap)
+  }
+
+  expect sides.size == 2
+}
+
 fn text_of(runs: [Run]) -> Text { runs.map(run => run.text).join("") }
 
 // Finds the day near the birds' timetable on which most food grows. Of two, it's the later.
