@@ -15,9 +15,9 @@
 ## Other rules that a player would notice
 - A year has twelve months of 30 days. Year 0 is lived before the game opens, with no reserves, so the charts start full. If the terns declined in it, it's lived again with other weather.
 - A reserve works at once. It can be taken back until a day has passed. The two summer homes can be protected like any other stop.
-- Each stop's blooms move 0.1 to 0.4 days a year, and up to 3.6 days a year more during one warm spell of ten years. The homes warm least. The food follows the exact peak, and the screen shows the nearest day.
+- Each stop's blooms move 0.1 to 0.4 days a year, and up to 3.6 days a year more during one warm spell of ten years. At the two homes, the spell adds at most 0.8. The food follows the exact peak, and the screen shows the nearest day.
 - Flocks turn north on 1 March and south on 16 August, each up to six days sooner or later. One that's still on its way turns around. One with too little fat to reach any stop stays until it has enough.
-- A flock only flies toward its goal. It sees about as far as the next stops along. It remembers the stops that it has fed at, separately for each season, and forgets one that it hasn't used for over four years. In year 0 it knows some from its parents.
+- A flock only flies toward its goal. It sees about as far as the next stops along. It remembers the stops that it has fed at, separately for each season, and forgets one that it hasn't used for over four years. Its latest stay counts for as much as all the earlier ones. In year 0 it knows some from its parents.
 - A flock expects the wind where it is to hold all the way. If the wind turns and its fat runs out, it flies on, and loses 7% of its birds a day.
 - Birds with under 10 g of fat at a stop begin to starve. About a tenth of all birds die of age each year.
 - Chicks are fed at Aurora Cape through June and July, and are counted when they fledge on 1 August. A flock that's late or thin raises fewer. The census is taken at New Year.

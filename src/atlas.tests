@@ -15,6 +15,23 @@ test "a bloom moves fastest during its warm spell" {
   expect [0, 4, 5, 14, 15].map(year => warming.advance(year)) == [0, 20, 45, 270, 275]
 }
 
+test "on every globe, blooms move 0.1 to 0.4 days a year, and up to 3.6 more for ten years" (
+  seed: u32,
+) {
+  atlas = Atlas(seed)
+  for stop in Stop.all {
+    shifts = List.filled_by(
+      50,
+      year => atlas.peak_tenths(stop, :north, year) - atlas.peak_tenths(stop, :north, year + 1),
+    )
+    usual = shifts[49]
+    spell = shifts.filter(shift => shift != usual)
+    most_added = if stop is :aurora | :nether { 8 } else { 36 }
+    expect 1 <= usual <= 4
+    expect spell.size == 10 and spell.all(shift => usual < shift <= usual + most_added)
+  }
+}
+
 test "every globe's stops lie apart, in bands from north to south" (seed: u32) {
   atlas = Atlas(seed)
   for from in Stop.all {

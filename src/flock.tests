@@ -85,6 +85,19 @@ test "a flock with too little fat to go on stays and starves" {
   expect flock.activity is :resting(Stay { stop: :jade, reason: :nothing_in_reach, .. })
 }
 
+test "birds at a stop begin to starve once they have under 10 g of fat" {
+  fat = each(0, 999, 1000, 1001)
+  var flock = Flock { ..flock_at(:nether, :south, fat + upkeep), birds: 100_000 }
+  starved = flock.live(10, 10, 0).losses.starved
+  expect flock.fat == fat and (starved > 0) == (fat < 1000)
+}
+
+test "about a tenth of the birds die of age in a year's worth of days" {
+  var flock = Flock { ..flock_at(:nether, :south, max_fat), birds: 100_000 }
+  for _ in 0..6 { _ = flock.live(0, 59, 100 * plenty) }
+  expect 89_000 <= flock.birds <= 91_000
+}
+
 test "a flock that runs out of fat over the sea loses birds" {
   prospect = Prospect { stop: :jade, is_seen: false, catch_rate: 500, cost: 0 }
   var flock = Flock {
@@ -111,6 +124,19 @@ test "a flock remembers a stop for that season only, and forgets it after stayin
   expect flock.remembered_catch(:jade, :north) == 350
   _ = flock.live(0, 0, plenty, year: 5)
   expect flock.remembered_catch(:jade, :north) is none
+}
+
+test "a flock remembers a stay's average fishing, and weighs it equally with all its earlier stays" {
+  earlier = each(100, 700)
+  var flock = flock_at(:nether, :south, max_fat)
+  flock.memories[Int(Heading.south)][Int(Stop.nether)] = Recollection {
+    catch_rate: earlier,
+    year: 0,
+  }
+
+  _ = flock.live(59, 59, 2_400_000)  // The catch is 350.
+  _ = flock.live(60, 60, 0)
+  expect flock.remembered_catch(:nether, :south) == (earlier + 175) / 2
 }
 
 test "a flock remembers just the stops that it has left, on the headings that it landed on" {
