@@ -32,6 +32,21 @@ test "globes whose first year once lost a third of the terns begin well" {
   expect world.birds() >= world.ledger.founders
 }
 
+test "over several globes, most terns are lost with no reserves, and spread ones save many" {
+  set_time_limit(120s)
+  var start = 0, open = 0, guarded = 0
+  for seed in 1..=8 {
+    start += World(u32(seed)).birds()
+    open += after_years(25, u32(seed), []).birds()
+    guarded += after_years(25, u32(seed), [:drift, :halcyon, :lantern]).birds()
+  }
+
+  expect open < start / 2 and guarded > 2 * open
+}
+
+// One globe's fate turns on small things, so a retuning can break this and not the test above. It's
+// the evidence that a term can be won, so if that happens, find a globe and reserves that still
+// win.
 test "with no reserves the chain comes apart, and three good ones hold it together" {
   set_time_limit(120s)
   start = World(2).birds()
