@@ -33,16 +33,16 @@ It needs a terminal of at least 80 by 24, and uses more room if there is any.
 A flock can cross two or three bands of stops on a full load of fat, so reserves do most when they're spread along the route, at stops that many birds use.
 
 ## What's proved
-- A flock sets off only for a stop that it remembers or can see, and only if its fat would last the distance in the wind where it is. It flies only the way that its calendar says, and lands nowhere else, and no sooner than the wind allows. When it looks for a stop ahead, it finds one if any meets those conditions. It loses no bird over the sea unless the wind turns out worse than it expected.
+- A flock sets off only for a stop that it remembers or can see, and only if its fat would last the distance in the wind where it is. It flies only the way that its calendar says, and lands nowhere else, and no sooner than the wind allows. When it looks for a stop ahead, it finds one if any meets those conditions. The fishing that it sees is what each stop really has that morning. No bird dies of running out of fat over the sea unless the wind turns out worse than its flock expected.
 - A flock gains a memory only of a stop where it has been resting, as it leaves, and for that season only. It forgets one only at New Year, after staying away for more than four years. What it knows from its parents in year 0 is only tested.
 - Each day, all the flocks at a stop together eat no more than it held that morning, and it keeps what they don't eat. What they eat pays exactly for their upkeep, their change in fat and their chicks' meals, except that birds with no fat left go short. A flock stops eating only when it's full, can catch no more or has emptied the stop. It gains nothing in flight, and no more chicks fledge than were fed.
 - Every finished year has a census, which equals the last plus chicks minus losses. On every day, the last census plus the year's chicks minus its losses is the number of birds in the flocks. The ledger records just the chicks and losses that the flocks report, and a census is never changed afterward.
 - No more than three stops are protected at once. A spare reserve can always be placed, and placing or lifting one changes no other stop's protection. Once a day has passed it stays until New Year, and at any other time it can be lifted, which makes it spare again. No stop ever has less food for being protected overnight.
 - A flock never leaves a summer home before its day in the calendar, which never changes. From that day on it stays only while no stop is in reach.
-- Every bloom peaks earlier each year, by a tenth of a day or more, and its food comes earlier with it. The date on the screen is rounded to a day, so it often stays the same. It never gets later, it gets earlier in any ten years, and no day of that year grows more food at that stop.
+- Every bloom peaks earlier each year, by a tenth of a day or more. Its food comes earlier with it: more grows than last year on each of the ten days before the new peak, and less on each of the ten after the old one. The date on the screen is rounded to a day, so it often stays the same. It never gets later, it gets earlier in any ten years, and no day of that year grows more food at that stop.
 
 ## What's only tested
-Which of the possible stops a flock prefers, when it moves on, how good it remembers the fishing to be, and how many birds hatch and die. That a reserve makes a bloom linger, and that good reserves save terns. The globe's distances, the survey behind the charts, and everything on the screen. Overflow and indexes that the compiler couldn't prove safe are checked at run time.
+Which of the possible stops a flock prefers, when it moves on, how good it remembers the fishing to be, and how many birds hatch and die. How much a bird can catch from a stock, and how fast the blooms move. That a reserve makes a bloom linger, and that good reserves save terns, which holds over several globes but not on every one. The globe's distances, and which stops they put in sight. What the survey makes of each day, that a key protects the chosen stop, and everything on the screen. Overflow and indexes that the compiler couldn't prove safe are checked at run time.
 
 ## Where things are
 In src/, `atlas`, `food`, `wind`, `route`, `flock`, `reserves`, `census` and `survey` are the parts of the simulation, and `world` runs them a day at a time. `app` is the state of the interface, `view` has the keys and the layout, and `globe`, `chart`, `trend`, `roster`, `register` and `cards` draw the pages. NOTES.md has the rules in more detail.
