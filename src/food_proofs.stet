@@ -15,7 +15,7 @@ pub proof fn food_peaks_on_its_date(
 
   near = from_peak(atlas, stop, heading, peak)
   blooms_never_overlap(atlas, stop, date)
-  prove near.abs() <= 5
+  prove near.abs() <= 5  // The date is within half a day of the exact peak.
   growth_falls_away(stop, near, from_peak(atlas, stop, :north, date))
   growth_falls_away(stop, near, from_peak(atlas, stop, :south, date))
 }
@@ -42,7 +42,7 @@ pub proof fn food_comes_earlier_each_year(
 
   shift = atlas.peak_tenths(stop, heading, this_year.year)
     - atlas.peak_tenths(stop, heading, next_year.year)
-  prove 1 <= shift <= 100
+  prove 1 <= shift <= 100  // The peak moves, but too little to wrap around the year.
   now = from_peak(atlas, stop, heading, this_year)
   next = from_peak(atlas, stop, heading, next_year)
   blooms_never_overlap(atlas, stop, this_year)
@@ -98,14 +98,13 @@ proof fn growth_falls_away(stop: Stop, near: Int, far: Int) {
   (whole, high, low) = (height_at(bloom, 0), height_at(bloom, near), height_at(bloom, far))
   prove near * near <= far * far
   (more, less) = (bloom.peak_growth * high / whole, bloom.peak_growth * low / whole)
-  prove 0 <= less <= more
   prove less * low <= more * low <= more * high
   if near.abs() < far.abs() and near.abs() <= 105 {
     prove near * near < far * far and near * near <= 105 * 105
 
     // This close to the peak, the two products differ by `whole` or more, so rounding can't hide
     // it.
-    prove low < high and more >= whole by { cases stop.is_home() }
+    prove low < high and more >= whole
   }
 }
 
