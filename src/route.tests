@@ -68,16 +68,30 @@ test "a flock doesn't turn back, or go on from its goal" {
     is none
 }
 
-test "on every globe, a fat flock with no memory can find a way on from anywhere, even in a gale" (
+test "on every globe, a fat flock with no memory finds a way on, unless a full gale meets a long hop" (
   seed: u32,
 ) {
   atlas = Atlas(seed)
   for heading in Heading.all {
     for here in Stop.all {
-      outlook = Outlook { ..setting_out(), here, heading, tailwind: -20 }
-      expect (outlook.choose(atlas) is none) == (here == heading.goal)
+      strong = Outlook { ..setting_out(), here, heading, tailwind: -19 }
+      expect (strong.choose(atlas) is none) == (here == heading.goal)
+
+      // A full load lasts 15 days, and against a gale each day gains 2.2 degrees.
+      has_short_hop =
+        Stop.all.any(to => heading.bands_gained(here, to) > 0 and atlas.distance(here, to) <= 330)
+      expect (Outlook { ..strong, tailwind: -20 }.choose(atlas) is not none) == has_short_hop
     }
   }
+}
+
+test "a fat flock waits for a gale to ease before the long hop between Glass and Indigo" {
+  (seed, here, heading) =
+    each((1424, Stop.glass, Heading.south), (3626431928, Stop.indigo, Heading.north))
+  atlas = Atlas(u32(seed))
+  outlook = Outlook { ..setting_out(), here, heading, tailwind: -20 }
+  expect outlook.choose(atlas) is none
+  expect Outlook { ..outlook, tailwind: -19 }.choose(atlas)?.stop is some(:glass | :indigo)
 }
 
 expect flight_cost(84, 0) == 760 and flight_cost(85, 0) == 1140 and flight_cost(85, 1) == 760
