@@ -68,6 +68,17 @@ test "Enter protects a stop, and says why when it can't" {
   expect player.press("\r").contains("Drift Sound: open to the fleets") and player.sees("◆◆◇")
 }
 
+test "a refusal doesn't outlast New Year, or hide the verdict's keys" {
+  year = each(1, term_years)
+  var player = Player()
+  _ = player.press("n".repeat(year - 1) + "2jp++ ")
+  _ = player.wait(1)
+  expect player.press("p").contains("The reserve at Bramble Bank stays until New Year")
+  expect player.wait(30).contains("stays until New Year")
+  expect not player.wait(30).contains("stays until New Year")
+  expect player.sees(if year == term_years { "r try this globe again" } else { "Enter lift" })
+}
+
 test "a window that's too small says so" {
   var player = Player(each((79, 24), (80, 23), (30, 2)))
   expect player.sees("The game needs 80 by 24")
