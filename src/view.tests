@@ -182,6 +182,49 @@ test "the game stops on the day that the last tern dies, and every page can stil
   }
 }
 
+// What the days can bring with no key being pressed.
+type Milestone = new_year | end_of_term | last_death
+
+// Returns a game that's running, three days before the milestone. Aurora Cape is chosen, and it and
+// two other stops are protected until New Year.
+fn Milestone.approach(self) -> App {
+  (start, due) = match self {
+    :new_year => (World(1), Date { year: 2, day: 0 })
+    :end_of_term => (World(1), Date { year: term_years + 1, day: 0 })
+    :last_death => doomed_world()
+  }
+
+  var world = start
+  while (due.year - world.date.year) * year_days + due.day - world.date.day > 4 { world.live_day() }
+  var app = App { world, unprotected: world, card: none, page: :chart, is_running: true }
+  for stop in [Stop.aurora, :drift, :jade] { app.world.toggle_reserve(stop) }
+  app.beat()
+  app
+}
+
+// The bottom row that a key would leave, if it were pressed now.
+fn Player.last_row_after(self, key: Str) -> Text {
+  var other = Player { app: @app, session: ui.Session.new((80, 24)) }
+  other.press(key).lines()[23]
+}
+
+test "as the days pass, the bottom row has the keys, or else just what Enter would be told now" {
+  set_time_limit(120s)
+  app = each(Milestone.all).approach()
+  keys = ["", "p", "j", "4", "?"]
+  for first in keys {
+    for second in keys {
+      var player = Player { app, session: ui.Session.new((80, 24)) }
+      _ = player.press(first + second)
+      for _ in 0..5 {
+        row = player.wait(1).lines()[23]
+        unused_key = "x"
+        expect row == player.last_row_after(unused_key) or row == player.last_row_after("\r")
+      }
+    }
+  }
+}
+
 type Extra = u8 where it <= 60
 
 test "any keys at any size leave a whole screen, and three reserves at most" (
