@@ -35,7 +35,7 @@ pub data App {
   flock: Size = 0,
   pace: Pace = :steady,
   is_running: Bool = false,
-  // Why the last key did nothing, or empty.
+  // Why the last key did nothing, or empty. It lasts until the next key, New Year or the verdict.
   notice: Text = "",
 }
 
@@ -79,11 +79,14 @@ fn App.live_day(edit self) {
   had_terns = @world.birds() > 0
   @world.live_day()
   @unprotected.live_day()
+  if @world.date.day == 0 { @notice.clear() }
+
   ends_term = @world.date == Date { year: term_years + 1, day: 0 }
   if had_terns and (ends_term or @world.birds() == 0) {
     @card = :verdict
     @page = :census
     @is_running = false
+    @notice.clear()
   }
 }
 
