@@ -84,6 +84,18 @@ test "a window that's too small says so" {
   expect player.sees("The game needs 80 by 24")
 }
 
+test "the game waits while the window is too small, and goes on when there's room again" {
+  var player = Player()
+  _ = player.press(" ")
+  expect player.wait(5).contains("6 Jan")
+  player.session.resize((70, 24))
+  _ = player.wait(100)
+  _ = player.press("p")
+  player.session.resize((80, 24))
+  expect player.sees("Year 1   6 Jan") and player.sees("◇◇◇")
+  expect player.wait(5).contains("11 Jan")
+}
+
 test "the digits, Tab and the arrows turn the pages" {
   var player = Player()
   expect player.sees("[1 Globe]")
