@@ -214,11 +214,13 @@ fn Milestone.approach(self) -> App {
   app
 }
 
-// The bottom row that a key would leave, if it were pressed now.
-fn Player.last_row_after(self, key: Str) -> Text {
+// What a window of 80 by 24 would show if these keys were pressed now. The game isn't changed.
+fn Player.preview(self, keys: Str) -> Text {
   var other = Player { app: @app, session: ui.Session.new((80, 24)) }
-  other.press(key).lines()[23]
+  other.press(keys)
 }
+
+fn Player.last_row_after(self, key: Str) -> Text { @preview(key).lines()[23] }
 
 test "as the days pass, the bottom row has the keys, or else just what Enter would be told now" {
   set_time_limit(120s)
@@ -257,4 +259,49 @@ test "any keys at any size leave a whole screen, and three reserves at most" (
     expect player.wait(1).contains("{player.app.world.birds().with_commas()} terns")
     expect Stop.all.count(stop => player.app.world.reserves.covers(stop)) <= 3
   }
+}
+
+const keys_but_quit: [Str] = [
+  "\r",
+  "p",
+  "j",
+  "k",
+  up,
+  down,
+  "\x1b[C",
+  "\x1b[D",
+  "\t",
+  " ",
+  "+",
+  "-",
+  "n",
+  "?",
+  "r",
+  "1",
+  "4",
+]
+
+fn key_for(choice: u8) -> Str { keys_but_quit[choice % keys_but_quit.size] }
+
+test "on a screen that doesn't show the game, no key or time changes it, and q still quits" (
+  seen: [u8; 4],
+  unseen: [u8; 8],
+  narrower: Extra,
+  shorter: Extra,
+) {
+  set_time_limit(120s)
+  var player = Player()
+  _ = player.press("2" + each("", " ") + seen.map(choice => key_for(choice)).join(""))
+  player.session.resize(each((79 - Int(narrower), 24), (80, 23 - Int(shorter) / 3), (1, 1)))
+  expect not player.sees("terns")
+
+  before = player.preview("")
+  for choice in unseen {
+    _ = player.press(key_for(choice))
+    _ = player.wait(1)
+    expect player.preview("") == before
+  }
+
+  _ = player.press("q")
+  expect player.session.has_quit()
 }
