@@ -9,7 +9,7 @@ A reserve keeps the fishing fleets out, so a bloom lingers for birds that come l
     tmp/main        # a random globe
     tmp/main 2      # globe no. 2, which is the same every time
 
-It needs a terminal of at least 80 by 24, and uses more room if there is any.
+It needs a terminal of at least 80 by 24, and uses more room if there is any. In a smaller one, the game waits.
 
 | Key | What it does |
 |-|-|

@@ -21,12 +21,24 @@ const footer_rows = 4
 
 // This runs again after every key or timer, so the state changes only inside a handler.
 pub fn show(edit app: App) {
+  if is_typed('q') { ui.quit() }
+
+  // While the player can't see the game, it takes no other key, and no days pass.
+  ui.with_size((columns, rows) => {
+    if columns >= min_columns and rows >= min_rows {
+      show_game(edit app)
+    } else {
+      ui.canvas((edit frame) => ask_for_room(edit frame))
+    }
+  })
+}
+
+fn show_game(edit app: App) {
   ui.intercept_keys(_ => {
     app.notice.clear()
     false
   })
 
-  if is_typed('q') { ui.quit() }
   if app.card is some(card) { handle_card_keys(edit app, card) } else { handle_keys(edit app) }
   if app.is_playing() and ui.every("days", app.pace.beat) { app.beat() }
   ui.canvas((edit frame) => draw(edit frame, app))
@@ -59,14 +71,14 @@ fn handle_keys(edit app: App) {
   if is_typed('?') { app.card = :help }
 }
 
+fn ask_for_room(edit frame: Frame) {
+  for row in 0..frame.rows { ink.fill_row(edit frame, row, ink.night) }
+  frame.put(0, 0, "The game needs {min_columns} by {min_rows}.", ink.style(ink.white))
+  frame.put(0, 1, "Enlarge the window, or press q.", ink.style(ink.gray))
+}
+
 fn draw(edit frame: Frame, app: App) {
   for row in 0..frame.rows { ink.fill_row(edit frame, row, ink.night) }
-  if frame.columns < min_columns or frame.rows < min_rows {
-    frame.put(0, 0, "The game needs {min_columns} by {min_rows}.", ink.style(ink.white))
-    frame.put(0, 1, "Enlarge the window, or press q.", ink.style(ink.gray))
-    return
-  }
-
   draw_header(edit frame, app)
   draw_tabs(edit frame, app)
   var page = ink.blank(frame.columns, frame.rows - header_rows - footer_rows)

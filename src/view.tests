@@ -89,6 +89,7 @@ test "the game waits while the window is too small, and goes on when there's roo
   _ = player.press(" ")
   expect player.wait(5).contains("6 Jan")
   player.session.resize((70, 24))
+  expect player.sees("Enlarge the window")
   _ = player.wait(100)
   _ = player.press("p")
   player.session.resize((80, 24))
