@@ -124,6 +124,16 @@ pub fn Flock.live_day(
   claim travels_by_the_rules(old self, self, around.date.day, around.atlas, around.wind)
   claim remembers_only_visits(old self, self, around.date)
 
+  // It sets off expecting today's fishing at a stop in sight, and otherwise what it remembers.
+  claim if old @activity is :resting(_) and @activity is :flying(leg) {
+    to = leg.prospect.stop
+    if around.atlas.distance(leg.from, to) <= sight {
+      leg.prospect.catch_rate == around.catches[Int(to)]
+    } else {
+      @remembered_catch(to, leg.heading) == leg.prospect.catch_rate
+    }
+  }
+
   // While the wind is no worse than one that its fat would last in, it loses no bird over the sea,
   // and its fat would still last.
   claim every expected: Tailwind {

@@ -158,6 +158,26 @@ test "a flock remembers just the stops that it has left, on the headings that it
   expect left.size >= 4
 }
 
+test "a flock weighs each stop in sight by today's fishing, and any other by its own memory" (
+  here: Stop,
+  catches: [Catch; stop_count],
+  remembered: [Catch?; stop_count],
+) {
+  var flock = flock_at(here, :north, max_fat)
+  for at, catch_rate in remembered {
+    flock.memories[Int(Heading.north)][at] =
+      catch_rate.map(rate => Recollection { catch_rate: rate, year: 0 })
+  }
+
+  wind = Wind(random.new(1))
+  around = Surroundings { date: Date { year: 0, day: 100 }, atlas: globe, wind, catches }
+  for stop in Stop.all {
+    is_in_sight = globe.distance(here, stop) <= sight
+    expect flock.outlook(here, around).prospect(globe, stop)?.catch_rate
+      == if is_in_sight { some(catches[Int(stop)]) } else { remembered[Int(stop)] }
+  }
+}
+
 test "a new flock knows the way home, and about half of the other stops" {
   var rng = random.new(1)
   flocks = List.filled_by(200, _ => Flock(300, 0, edit rng))
