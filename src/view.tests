@@ -68,6 +68,14 @@ test "Enter protects a stop, and says why when it can't" {
   expect player.press("\r").contains("Drift Sound: open to the fleets") and player.sees("◆◆◇")
 }
 
+test "on each page of stops, Enter protects the chosen stop and no other" {
+  stop = each(Stop.all)
+  var player = Player()
+  expect player.press(each("1", "2", "3") + "j".repeat(Int(stop)) + "\r")
+    .contains("{stop.title}: a new reserve")
+  expect Stop.all.filter(other => player.app.world.reserves.covers(other)) == [stop]
+}
+
 test "a refusal doesn't outlast New Year, or hide the verdict's keys" {
   year = each(1, term_years)
   var player = Player()

@@ -78,7 +78,21 @@ fn live_year_zero(seed: u32, attempt: Size) -> World {
 
 pub fn World.birds(self) -> Size { @flocks.sum(flock => flock.birds) }
 
-pub fn World.toggle_reserve(edit self, stop: Stop) { @reserves.toggle(stop) }
+pub fn World.toggle_reserve(edit self, stop: Stop) {
+  // It changes this stop's protection unless it's refused, and never another's.
+  claim (@reserves.covers(stop) != (old @reserves).covers(stop)) == succeeds
+  claim every other: Stop {
+    if other != stop { @reserves.standing(other) == (old @reserves).standing(other) }
+  }
+
+  // It's refused only for a fixed reserve, or for want of a spare one.
+  claim fails == match (old @reserves).standing(stop) {
+    none => (old @reserves).spare() == 0
+    some(standing) => standing == :fixed
+  }
+
+  @reserves.toggle(stop)
+}
 
 pub fn World.live_day(edit self) {
   claim @date.year * 360 + @date.day == old @date.year * 360 + old @date.day + 1
