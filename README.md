@@ -20,6 +20,7 @@ It needs a terminal of at least 80 by 24, and uses more room if there is any. In
 | n | Skip to New Year |
 | ← →, Tab, or 1 to 5 | Turn the page |
 | ? | Help |
+| r | At the verdict, try the same globe again |
 | q | Quit |
 
 | Page | What it shows |
@@ -28,13 +29,13 @@ It needs a terminal of at least 80 by 24, and uses more room if there is any. In
 | 2 Chart | Arrivals against blooms at every stop, over the last twelve months. Hollow arrows (△▽) are birds that landed to thin or poor fishing, which is where the chain is coming apart |
 | 3 Trend | One stop's bloom and arrivals, year by year |
 | 4 Flocks | Each flock's fat, what it's doing and why, and the stops that it remembers |
-| 5 Census | Each year's chicks, losses and count |
+| 5 Census | Each year's count, and the chicks and losses of as many recent years as fit |
 
-A flock can cross two or three bands of stops on a full load of fat, so reserves do most when they're spread along the route, at stops that many birds use.
+A flock can cross two or three bands of stops on a full load of fat, so reserves do most when they're spread along the route, at stops that many birds use. A reserve can also do harm, by drawing flocks to a coast where the wind is against them. On its own, one at Bramble Bank or Lantern Rock often does.
 
 ## What's proved
-- A flock sets off only for a stop that it remembers or can see, and only if its fat would last the distance in the wind where it is. It flies only the way that its calendar says, and lands nowhere else, and no sooner than the wind allows. When it looks for a stop ahead, it finds one if any meets those conditions. The fishing that it sees is what each stop really has that morning. No bird dies of running out of fat over the sea unless the wind turns out worse than its flock expected.
-- A flock gains a memory only of a stop where it has been resting, as it leaves, and for that season only. It forgets one only at New Year, after staying away for more than four years. What it knows from its parents in year 0 is only tested.
+- A flock sets off only for a stop that it remembers or can see, and only if its fat would last the distance in the wind where it is. It sets off only the way that its calendar says, and lands only at the stop that it chose, no sooner than the wind allows. When it looks for a stop ahead, it finds one if any meets those conditions. If the stop is in sight, it expects the fishing that's really there that morning, and otherwise what it remembers. No bird dies of running out of fat over the sea unless the wind turns out worse than its flock expected.
+- A flock gains a memory only of a stop where it has been resting, as it leaves, and for that season only. It forgets one only at New Year, more than four years after it last left that stop. What it knows from its parents in year 0 is only tested.
 - Each day, all the flocks at a stop together eat no more than it held that morning, and it keeps what they don't eat. What they eat pays exactly for their upkeep, their change in fat and their chicks' meals, except that birds with no fat left go short. A flock stops eating only when it's full, can catch no more or has emptied the stop. It gains nothing in flight, and no more chicks fledge than were fed.
 - Every finished year has a census, which equals the last plus chicks minus losses. On every day, the last census plus the year's chicks minus its losses is the number of birds in the flocks. The ledger records just the chicks and losses that the flocks report, and a census is never changed afterward.
 - No more than three stops are protected at once. A spare reserve can always be placed, and placing or lifting one changes no other stop's protection. Once a day has passed it stays until New Year, and at any other time it can be lifted, which makes it spare again. No stop ever has less food for being protected overnight.
