@@ -3,6 +3,8 @@
 ## Open questions about the spec
 - **What does protection do?** The spec doesn't say. Here fishing fleets take a share of each stop's food every day, and a reserve keeps them out. It can't move a bloom, but the food lingers for birds that come late.
 - **How many is "a few", and how freely do they move?** Three reserves. One that's placed stays until New Year, or the best play would be to drag them along under the birds.
+- **Should a reserve be able to cost terns?** Here it can. Flocks go where the fishing is best and know only the wind where they are, so a reserve at Bramble Bank or Lantern Rock draws them into a headwind. On its own, either leaves fewer terns than no reserves on over half of all globes, and the game gives no warning. Flocks could instead allow for a coast's usual wind, which would need a retuning.
+- **Should the chart judge a landing by that day, or by the whole stay?** Its arrows go by the day, while the Trend page and the lines below go by the stay. So birds that catch the end of a bloom can be "fed well" on the chart, above "poor fishing", as at Jade Shelf in year 19 of globe 21. Judging by the stay would show those breaks too, but an arrow could change after it's drawn.
 
 ## Rules that must always hold
 1. A flock only sets off for a stop that it remembers or can see.
@@ -14,12 +16,14 @@
 
 ## Other rules that a player would notice
 - A year has twelve months of 30 days. Year 0 is lived before the game opens, with no reserves, so the charts start full. If the terns declined in it, it's lived again with other weather.
-- A reserve works at once. It can be taken back until a day has passed. The two summer homes can be protected like any other stop.
+- A reserve works at once. It can be taken back until a day has passed. One that's lifted and put back is new again. The two summer homes can be protected like any other stop.
 - Each stop's blooms move 0.1 to 0.4 days a year, and up to 3.6 days a year more during one warm spell of ten years. At the two homes, the spell adds at most 0.8. The food follows the exact peak, and the screen shows the nearest day.
-- Flocks turn north on 1 March and south on 16 August, each up to six days sooner or later. One that's still on its way turns around. One with too little fat to reach any stop stays until it has enough.
+- Flocks turn north on 1 March and south on 16 August, each up to six days sooner or later. One that's still on its way turns around, after finishing any flight that it's on. One with too little fat to reach any stop stays until it has enough, or the wind eases.
 - A flock only flies toward its goal. It sees about as far as the next stops along. It remembers the stops that it has fed at, separately for each season, and forgets one that it hasn't used for over four years. Its latest stay counts for as much as all the earlier ones. In year 0 it knows some from its parents.
 - A flock expects the wind where it is to hold all the way. If the wind turns and its fat runs out, it flies on, and loses 7% of its birds a day.
 - Birds with under 10 g of fat at a stop begin to starve. About a tenth of all birds die of age each year.
 - Chicks are fed at Aurora Cape through June and July, and are counted when they fledge on 1 August. A flock that's late or thin raises fewer. The census is taken at New Year.
 - Flocks don't split or merge, and one that dies out is gone.
-- The verdict comes after year 25, or when the last tern dies. Play can go on after it. Nothing is saved.
+- The chart's arrows cover the last twelve months, but its figures and the lines below it are about the latest journey. That's last year's until birds land, or are 60 days overdue.
+- A refusal stays on the bottom row until the next key, New Year or the verdict.
+- The verdict comes after year 25, or when the last tern dies. It goes by the terns that are left, as a percentage of those at the start, rounded up: the chain is frayed from 40, has held from 75, and the terns thrive from 100. Play can go on after it, but the card can't be brought back. Nothing is saved.
