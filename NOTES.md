@@ -3,7 +3,7 @@
 ## Open questions about the spec
 - **What does protection do?** The spec doesn't say. Here fishing fleets take a share of each stop's food every day, and a reserve keeps them out. It can't move a bloom, but the food lingers for birds that come late.
 - **How many is "a few", and how freely do they move?** Three reserves. One that's placed stays until New Year, or the best play would be to drag them along under the birds.
-- **Should a reserve be able to cost terns?** Here it can. Flocks go where the fishing is best and know only the wind where they are, so a reserve at Bramble Bank or Lantern Rock draws them into a headwind. On its own, either leaves fewer terns than no reserves on over half of all globes, and the game gives no warning. Flocks could instead allow for a coast's usual wind, which would need a retuning.
+- **Should a reserve be able to cost terns?** Here it can. Flocks go where the fishing is best and know only the wind where they are, so a reserve at Bramble Bank or Lantern Rock draws them into a headwind. On its own, either leaves fewer terns than no reserves on over half of globes 1 to 200, and the game gives no warning. Flocks could instead allow for a coast's usual wind, which would need a retuning.
 - **Should the chart judge a landing by that day, or by the whole stay?** Its arrows go by the day, while the Trend page and the lines below go by the stay. So birds that catch the end of a bloom can be "fed well" on the chart, above "poor fishing", as at Jade Shelf in year 19 of globe 21. Judging by the stay would show those breaks too, but an arrow could change after it's drawn.
 
 ## Rules that must always hold
