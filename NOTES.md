@@ -1,21 +1,22 @@
 # Notes
 
 ## Open questions about the spec
-- **What does protection do?** The spec doesn't say. Here fishing fleets take a share of each stop's food every day, and a reserve keeps them out. It can't move a bloom, but the food lingers for birds that come late.
-- **How many is "a few", and how freely do they move?** Three reserves. One that's placed stays until New Year, or the best play would be to drag them along under the birds.
-- **Should a reserve be able to cost terns?** Here it can. Flocks go where the fishing is best and know only the wind where they are, so a reserve at Bramble Bank or Lantern Rock draws them into a headwind. On its own, either leaves fewer terns than no reserves on over half of globes 1 to 200, and the game gives no warning. Flocks could instead allow for a coast's usual wind, which would need a retuning.
-- **Should the chart judge a landing by that day, or by the whole stay?** Its arrows go by the day, while the Trend page and the lines below go by the stay. So birds that catch the end of a bloom can be "fed well" on the chart, above "poor fishing", as at Jade Shelf in year 19 of globe 21. Judging by the stay would show those breaks too, but an arrow could change after it's drawn.
+None.
 
 ## Rules that must always hold
 1. A flock only sets off for a stop that it remembers or can see.
 2. A flock only sets off for a stop that it expects to have the fat to reach.
 3. Birds never eat more food than a stop holds.
 4. Each year's census equals the last, plus chicks, minus losses, and it counts the birds that are really in the flocks.
-5. No more than three stops are ever protected.
+5. No more than three stops are ever protected, and a reserve that has stood for a day stays until New Year.
 6. Birds leave their summer homes by the calendar, and every bloom peaks earlier each year.
+7. When the line under the chart calls a journey's fishing thin or poor, and all its landings are on the chart, that stop's row has a hollow arrow.
+8. The same globe with the same reserves gives the same census, every year. A change to the screen never alters it.
 
 ## Other rules that a player would notice
 - A year has twelve months of 30 days. Year 0 is lived before the game opens, with no reserves, so the charts start full. If the terns declined in it, it's lived again with other weather.
+- Fishing fleets take a share of each stop's food every day, and a reserve keeps them out. It can't move a bloom.
+- A reserve may cost terns, so long as the game warns of it. On pages 1 to 3, Bramble Bank, Lantern Rock and the two homes show a caution whenever they're chosen, protected or not. It takes the place of nothing but the chart's legend, and protecting the stop still takes one key.
 - A reserve works at once. It can be taken back until a day has passed. One that's lifted and put back is new again. The two summer homes can be protected like any other stop.
 - Each stop's blooms move 0.1 to 0.4 days a year, and up to 3.6 days a year more during one warm spell of ten years. At the two homes, the spell adds at most 0.8. The food follows the exact peak, and the screen shows the nearest day.
 - Flocks turn north on 1 March and south on 16 August, each up to six days sooner or later. One that's still on its way turns around, after finishing any flight that it's on. One with too little fat to reach any stop stays until it has enough, or the wind eases.
@@ -24,6 +25,7 @@
 - Birds with under 10 g of fat at a stop begin to starve. About a tenth of all birds die of age each year.
 - Chicks are fed at Aurora Cape through June and July, and are counted when they fledge on 1 August. A flock that's late or thin raises fewer. The census is taken at New Year.
 - Flocks don't split or merge, and one that dies out is gone.
+- The chart judges a landing by its flock's whole stay.
 - The chart's arrows cover the last twelve months, but its figures and the lines below it are about the latest journey. That's last year's until birds land, or are 60 days overdue.
 - A refusal stays on the bottom row until the next key, New Year or the verdict.
 - The verdict comes after year 25, or when the last tern dies. It goes by the terns that are left, as a percentage of those at the start, rounded up: the chain is frayed from 40, has held from 75, and the terns thrive from 100. Play can go on after it, but the card can't be brought back. Nothing is saved.
