@@ -54,6 +54,27 @@ test "with no reserves the chain comes apart, and three good ones hold it togeth
   expect after_years(25, 2, [:drift, :halcyon, :lantern]).birds() > start * 3 / 4
 }
 
+fn yearly_counts(seed: u32, protected: [Stop]) -> List<Size> {
+  after_years(25, seed, protected).ledger.years.map(census => census.birds)
+}
+
+// Only a retuning that the owner asks for may change these.
+test "the same globe with the same reserves gives the census that it always has" {
+  set_time_limit(120s)
+  expect yearly_counts(21, []) == [
+    3965, 4188, 4549, 4840, 5051, 5337, 5677, 5731, 5902, 5977, 5658, 5391, 5602, 4700, 3723, 3760,
+    3417, 3397, 2879, 1937, 1560, 690, 376, 393, 380, 217,
+  ]
+  expect yearly_counts(2, [:drift, :halcyon, :kelp]) == [
+    3694, 3987, 4289, 4583, 4449, 4614, 4243, 4246, 4510, 4280, 4294, 4107, 4380, 2980, 2874, 2886,
+    2925, 3169, 3304, 2745, 2804, 2927, 3050, 3200, 3369, 3309,
+  ]
+  expect yearly_counts(62, [:drift, :halcyon, :lantern]) == [
+    3650, 3931, 4246, 4607, 4971, 5249, 5381, 5587, 5352, 5602, 5042, 4013, 4285, 4543, 4822, 5065,
+    5276, 3886, 4222, 3059, 2757, 2114, 1886, 1118, 1203, 800,
+  ]
+}
+
 test "a globe has the same weather whatever is protected" {
   open = after_years(3, 1, [])
   guarded = after_years(3, 1, [:fathom, :jade])
