@@ -9,6 +9,17 @@ fn Player.new(size: (Int, Int) = (80, 24)) -> Player {
   Player { app: App { ..App(1), card: none }, session: ui.Session.new(size) }
 }
 
+// A player who has protected these stops on the first day, and is back at Aurora Cape.
+fn Player.on_globe(seed: u32, protected: [Stop] = []) -> Player {
+  var player = Player { app: App(seed), session: ui.Session.new((80, 24)) }
+  _ = player.press("\r")
+  for stop in protected {
+    _ = player.press("j".repeat(Int(stop)) + "\r" + "k".repeat(Int(stop)))
+  }
+
+  player
+}
+
 // Types these keys, and returns the text on the screen.
 fn Player.press(edit self, keys: Str) -> Text {
   @session.send_keys(keys)
@@ -111,6 +122,23 @@ test "the digits, Tab and the arrows turn the pages" {
   expect player.press("2").contains("[2 Chart]") and player.sees("Jan Feb Mar")
   expect player.press("\x1b[D").contains("[1 Globe]")
   expect player.press("\t").contains("[2 Chart]")
+}
+
+test "birds that catch the end of a bloom, and then go hungry, are drawn as hungry" {
+  var player = Player.on_globe(21)
+  expect player.press("n".repeat(19) + "j".repeat(Int(Stop.jade))).contains("Year 20   1 Jan")
+
+  // Where Jade Shelf's landings of February and March are drawn.
+  for (page, size, row, column, cells) in [
+    ("2", (80, 24), 12, 20, 8),
+    ("1", (80, 24), 12, 49, 4),
+    ("2", (160, 46), 22, 26, 20),
+  ] {
+    player.session.resize(size)
+    screen = player.press(page)
+    expect screen.contains("2,235 landed 16 days after it in year 19: poor fishing.")
+    expect screen.lines()[row].pad_end(size.0).char_list()[column..][..cells].has('△')
+  }
 }
 
 test "the page of flocks says what each is doing, and the arrows choose a flock there" {
