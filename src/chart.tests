@@ -1,4 +1,4 @@
-import ./calendar { Date }
+import ./calendar { Date, Day }
 import ./food { bloom_growth }
 
 fn row_of(world: World, stop: Stop, size: (Int, Int)) -> Text {
@@ -135,5 +135,158 @@ test "the shift that's promised for next year is how far each of the stop's bloo
       days = (F64(tenths) / 10.0).to_fixed(1)
       expect text_of(describe(world, stop)[0]).ends_with("it blooms {days} days earlier.")
     }
+  }
+}
+
+// One flock's stay at a stop. `days` has its birds and the fishing on each day that it ended there.
+data Visit { landed: Date, stop: Stop, heading: Heading, days: List<(Int, Catch)> = [] }
+
+fn Visit.fare(self) -> ink.Fare {
+  caught = @days.sum(((birds, catch_rate)) => birds * catch_rate)
+  ink.fare(caught / @days.sum(((birds, _)) => birds))
+}
+
+fn Visit.is_charted(self, today: Date) -> Bool {
+  (today.year - @landed.year) * year_days + today.day - @landed.day <= year_days
+}
+
+// A world, and every visit since year 1 began, found by watching its flocks.
+type Diary { world: World, visits: List<Visit> = [], latest_visits: Map<Int, Int> = Map() }
+
+fn Diary.new(seed: u32, protected: [Stop]) -> Diary {
+  var world = World(seed)
+  for stop in protected {
+    world.toggle_reserve(stop) catch _ { panic("there are three reserves") }
+  }
+
+  Diary { world }
+}
+
+fn Diary.live(edit self, days: Int) {
+  for _ in 0..days {
+    date = @world.date
+    were_flying = @world.flocks.map(flock => flock.activity is :flying(_))
+    @world.live_day()
+    for at, flock in @world.flocks {
+      :resting(stay) = flock.activity else continue
+      if flock.birds == 0 { continue }
+      if were_flying[at] {
+        @latest_visits[at] = @visits.size
+        @visits.push(Visit { landed: date, stop: stay.stop, heading: stay.heading })
+      }
+
+      visit = @latest_visits.get(at) else continue
+      @visits[visit].days.push((flock.birds, @world.survey.fishing[Int(stay.stop)][date.day]))
+    }
+  }
+}
+
+// The arrows in one row of a frame, by column.
+fn arrows_in(row: [Run]) -> Map<Int, (Char, Color)> {
+  var arrows = Map<Int, (Char, Color)>(), column = 0
+  for run in row {
+    for char in run.text.chars {
+      if char is '▲' | '▼' | '△' | '▽' { arrows[column] = (char, run.style.color) }
+      column += 1
+    }
+  }
+
+  arrows
+}
+
+table arrow_for(fare: ink.Fare, heading: Heading) -> (Char, Color) {
+  :good | :north => ('▲', ink.white)
+  :good | :south => ('▼', ink.white)
+  :thin | :north => ('△', ink.orange)
+  :thin | :south => ('▽', ink.orange)
+  :poor | :north => ('△', ink.red)
+  :poor | :south => ('▽', ink.red)
+}
+
+// The arrows that a stop's row should have, if its cells begin at column `left`.
+fn Diary.arrows(self, stop: Stop, left: Int, cells: Int) -> Map<Int, (Char, Color)> {
+  var arrows = Map<Int, (Char, Color)>()
+  charted = @visits.filter(visit => visit.stop == stop and visit.is_charted(@world.date))
+  for fare in [ink.Fare.good, :thin, :poor] {
+    for visit in charted.filter(visit => visit.fare() == fare) {
+      arrows[left + visit.landed.day * cells / year_days] = arrow_for(fare, visit.heading)
+    }
+  }
+
+  arrows
+}
+
+// From when the diary has a whole year of visits, until well after the term.
+type Years = u8 where 1 <= it <= 30
+
+test "each arrow goes by its flock's whole stay so far, and a cell shows the worst, then the latest" (
+  seed: u32,
+  protected: [Stop; 3],
+  years: Years,
+  day: Day,
+) {
+  set_time_limit(120s)
+  var diary = Diary(seed, protected)
+  diary.live(Int(years) * year_days + day)
+  for _ in 0..6 {
+    for (columns, rows, left, cells, row_height) in [
+      (min_columns, 18, 11, 24, 1),
+      (80, 18, 16, 48, 1),
+      (151, 32, 16, 120, 2),
+    ] {
+      var frame = ink.blank(columns, rows)
+      draw(edit frame, diary.world, :aurora)
+      drawn = frame.runs()
+      for stop in Stop.all {
+        expect arrows_in(drawn[(Int(stop) + 1) * row_height]) == diary.arrows(stop, left, cells)
+      }
+    }
+
+    diary.live(61)
+  }
+}
+
+// The stops whose line tells of a hungry journey that's all on the chart, with no hollow arrow.
+fn Diary.hidden_breaks(self) -> List<Stop> {
+  var frame = ink.blank(min_columns, 18)
+  draw(edit frame, @world, :aurora)
+  rows = frame.text().lines()
+  Stop.all.filter(stop => {
+    row = rows[1 + Int(stop)]
+    not (row.contains("△") or row.contains("▽"))
+      and Heading.all.any(heading => @tells_of_charted_hunger(stop, heading))
+  })
+}
+
+fn Diary.tells_of_charted_hunger(self, stop: Stop, heading: Heading) -> Bool {
+  line = text_of(describe_passage(@world, stop, heading))
+  var landed = 0
+  for visit in @visits {
+    if visit.stop != stop or visit.heading != heading or not visit.is_charted(@world.date) {
+      continue
+    }
+
+    is_past_new_year = heading is :south and visit.landed.day < 180
+    year = visit.landed.year - if is_past_new_year { 1 } else { 0 }
+    if line.ends_with("year {year}: thin fishing.")
+        or line.ends_with("year {year}: poor fishing.") {
+      landed += visit.days[0].0
+    }
+  }
+
+  line.contains(" {landed.with_commas()} landed ")
+}
+
+test "a journey that the line calls thin or poor has a hollow arrow, while it's all on the chart" (
+  seed: u32,
+  protected: [Stop; 3],
+  years: Years,
+) {
+  set_time_limit(120s)
+  var diary = Diary(seed, protected)
+  diary.live(Int(years) * year_days)
+  for _ in 0..24 {
+    expect diary.hidden_breaks() == []
+    diary.live(15)
   }
 }
