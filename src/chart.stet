@@ -4,7 +4,7 @@ import ./atlas { Heading, Stop, stop_count }
 import ./calendar { day_text, months, year_days }
 import ./food { Catch }
 import ./ink
-import ./survey { Passage }
+import ./survey { Landing, Passage }
 import ./world { World }
 
 // The chart needs this many columns, at two for each month.
@@ -85,21 +85,31 @@ fn draw_stop(edit frame: Frame, layout: Layout, world: World, stop: Stop, is_sel
   }
 
   // On a tall chart the landings go under the blooms, and otherwise over them.
-  for landing in world.survey.landings {
-    if landing.stop != stop { continue }
-    met = fishing[landing.date.day]
+  for cell, landing in shown_landings(world.survey.landings, stop, layout) {
+    met = landing.haul.catch_rate()
     fare = ink.fare(met)
     glyph = ink.landing(landing.heading, met)
     is_on_bloom = layout.row_height == 1 and fare is :good
     style = ink.style(fare.color, if is_on_bloom { ink.deep_green } else { background })
-    frame.put(
-      layout.left + layout.cell_of(landing.date.day),
-      row + layout.row_height - 1,
-      glyph,
-      style,
-    )
+    frame.put(layout.left + cell, row + layout.row_height - 1, glyph, style)
   }
 }
+
+// The landing to draw in each cell of a stop's row: the one that fared worst, and of equals the
+// latest. `landings` are in order of time.
+fn shown_landings(landings: [Landing], stop: Stop, layout: Layout) -> Map<Int, Landing> {
+  var shown = Map<Int, Landing>()
+  for landing in landings {
+    if landing.stop != stop { continue }
+    cell = layout.cell_of(landing.date.day)
+    if shown.get(cell) is some(earlier) and hardship(earlier) > hardship(landing) { continue }
+    shown[cell] = landing
+  }
+
+  shown
+}
+
+fn hardship(landing: Landing) -> Int { Int(ink.fare(landing.haul.catch_rate())) }
 
 // In eighths of a cell. The fishing between blooms is 0, and the very best fills the cell.
 fn bloom_height(catch_rate: Catch) -> Int { (catch_rate - 200) / 50 }

@@ -42,7 +42,7 @@ pub fn arrow(heading: Heading) -> Str {
   if heading is :north { "▲" } else { "▼" }
 }
 
-// How well birds do on some fishing.
+// How well birds do on some fishing, from best to worst.
 pub table Fare | color: Color {
   good         | white
   thin         | orange

@@ -4,10 +4,21 @@ import ./calendar { Date, year_days }
 import ./flock { Flock }
 import ./food { Catch }
 
-pub data Landing { date: Date, stop: Stop, heading: Heading, birds: Size }
+// The fishing that some birds met, summed over every day that each of them stayed.
+pub type Haul { bird_days: Size = 0, caught: Size = 0 }
+
+fn Haul.add_day(edit self, birds: Size, catch_rate: Catch) {
+  @bird_days += birds
+  @caught += birds * catch_rate
+}
+
+pub fn Haul.catch_rate(self) -> Catch { @caught / @bird_days }
+
+// `flock` is a position among the world's flocks, and `haul` covers its stay so far.
+pub data Landing { date: Date, stop: Stop, heading: Heading, birds: Size, flock: Size, haul: Haul }
 
 // Sums over the birds that called at one stop on one journey.
-data Tally { birds: Size = 0, days_late: Int = 0, bird_days: Size = 0, caught: Size = 0 }
+data Tally { birds: Size = 0, days_late: Int = 0, haul: Haul = Haul {} }
 
 // One journey at one stop: how many birds landed, how long after the bloom's peak on average, and
 // how good the fishing was while they stayed.
@@ -35,20 +46,33 @@ pub fn Survey.observe(
   @landings.retain(landing => landing.date.day != date.day)
   for at, catch_rate in catches { @fishing[at][date.day] = catch_rate }
 
-  for flock in flocks {
+  for at, flock in flocks {
     :resting(stay) = flock.activity else continue
     if flock.birds == 0 { continue }
 
     // The first southern summer belongs to a journey from before the records.
     year = journey_year(date, stay.heading) else continue
     edit tally = @tallies[year][Int(stay.heading)][Int(stay.stop)]
-    tally.bird_days += flock.birds
-    tally.caught += flock.birds * catches[Int(stay.stop)]
     if stay.reason is :just_landed {
       tally.birds += flock.birds
       day = (date.year - year) * year_days + date.day
       tally.days_late += flock.birds * (day - atlas.peak_day(stay.stop, stay.heading, year))
-      @landings.push(Landing { date, stop: stay.stop, heading: stay.heading, birds: flock.birds })
+      @landings.push(Landing {
+        date,
+        stop: stay.stop,
+        heading: stay.heading,
+        birds: flock.birds,
+        flock: at,
+        haul: Haul {},
+      })
+    }
+
+    catch_rate = catches[Int(stay.stop)]
+    tally.haul.add_day(flock.birds, catch_rate)
+
+    // A flock's latest landing began this stay, unless the stay has outlasted the twelve months.
+    if edit @landings.last_where(landing => landing.flock == at) is some(landing) {
+      landing.haul.add_day(flock.birds, catch_rate)
     }
   }
 }
@@ -66,7 +90,7 @@ pub fn Survey.passage(self, stop: Stop, heading: Heading, year: Int) -> Passage?
     year,
     birds: tally.birds,
     days_late: (2 * tally.days_late + tally.birds).floor_div(2 * tally.birds),
-    catch_rate: tally.caught / tally.bird_days,
+    catch_rate: tally.haul.catch_rate(),
   }
 }
 

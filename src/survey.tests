@@ -19,12 +19,16 @@ test "the survey agrees with a diary of every landing" {
           stop: leg.prospect.stop,
           heading: leg.heading,
           birds: flock.birds,
+          flock: at,
+          haul: Haul {},
         })
       }
     }
   }
 
-  expect diary.size > 50 and world.survey.landings == diary
+  // The chart's tests check each haul.
+  recorded = world.survey.landings.map(landing => Landing { ..landing, haul: Haul {} })
+  expect diary.size > 50 and recorded == diary
   for stop in Stop.all {
     landed = diary.filter(landing => landing.stop == stop and landing.heading is :north)
     passage = world.survey.passage(stop, :north, 12) else {
