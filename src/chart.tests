@@ -290,3 +290,11 @@ test "a journey that the line calls thin or poor has a hollow arrow, while it's 
     diary.live(15)
   }
 }
+
+test "the line doesn't blame a journey for a flock that has been stranded since the one before" {
+  (seed, protected, years, day): (u32, List<Stop>, Int, Int) =
+    each((63504, [], 21, 241), (42695, [:bramble, :ember, :mist], 24, 57))
+  var diary = Diary(seed, protected)
+  diary.live(years * year_days + day)
+  expect diary.hidden_breaks() == []
+}
