@@ -1,3 +1,4 @@
+import ./atlas { per_stop }
 import ./flock { Stay }
 import ./food { bloom_growth }
 import ./world { World }
@@ -80,6 +81,42 @@ test "a passage's fishing is the average over every day that each bird stayed" {
   for stop, days in bird_days {
     expect world.survey.passage(stop, :north, 1)?.catch_rate
       == caught.get(stop).map(total => total / days)
+  }
+}
+
+// Few real stays run from one journey's dates into the next's, so this survey keeps another
+// calendar.
+test "a passage's fishing is that of its own landings, whatever dates their stays run over" (
+  seed: u32,
+) {
+  set_time_limit(120s)
+  var world = World(seed), survey = Survey(), date = Date { year: 0, day: each(0, 90, 180, 270) }
+  var landings = Map<(Date, Size), Landing>()
+  while date.year < 5 {
+    catches = per_stop(stop => morning_catch(world, stop))
+    world.live_day()
+    survey.observe(world.atlas, date, world.flocks, catches)
+    for landing in survey.landings { landings[(landing.date, landing.flock)] = landing }
+    date = date.next()
+  }
+
+  for heading in Heading.all {
+    start = 2 * year_days + if heading is :south { 180 } else { 0 }
+    for stop in Stop.all {
+      hauls = landings.values()
+        .filter(landing => landing.stop == stop and landing.heading == heading)
+        .filter(
+          landing => 0 <= landing.date.year * year_days + landing.date.day - start < year_days
+        )
+        .map(landing => landing.haul)
+      average = if hauls.is_empty() {
+        none
+      } else {
+        some(hauls.sum(haul => haul.caught) / hauls.sum(haul => haul.bird_days))
+      }
+
+      expect survey.passage(stop, heading, 2)?.catch_rate == average
+    }
   }
 }
 
