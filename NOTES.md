@@ -27,6 +27,6 @@ None.
 - Flocks don't split or merge, and one that dies out is gone.
 - The chart judges a landing by its flock's whole stay: the fishing is averaged over every day that each bird ended there, and graded as for the line below. While the flock is still there it goes by the days so far, and once the flock has left or died out it never changes. The arrow stays on the day of landing.
 - Where landings share a cell, the chart draws the one with the worst grade (poor, then thin, then good), and of those with the same grade the latest.
-- The chart's arrows cover the last twelve months, but its figures and the lines below it are about the latest journey. That's last year's until birds land, or are 60 days overdue.
+- The chart's arrows cover the last twelve months, but its figures and the lines below it are about the latest journey. That's last year's until birds land, or are 60 days overdue. A whole stay counts with the journey in which the flock landed, even if it's stranded there into the next.
 - A refusal stays on the bottom row until the next key, New Year or the verdict.
 - The verdict comes after year 25, or when the last tern dies. It goes by the terns that are left, as a percentage of those at the start, rounded up: the chain is frayed from 40, has held from 75, and the terns thrive from 100. Play can go on after it, but the card can't be brought back. Nothing is saved.

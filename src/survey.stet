@@ -51,7 +51,7 @@ pub fn Survey.observe(
     if flock.birds == 0 { continue }
 
     // The first southern summer belongs to a journey from before the records.
-    year = journey_year(date, stay.heading) else continue
+    year = journey_year(date, stay.heading, stay.days) else continue
     edit tally = @tallies[year][Int(stay.heading)][Int(stay.stop)]
     if stay.reason is :just_landed {
       tally.birds += flock.birds
@@ -77,9 +77,11 @@ pub fn Survey.observe(
   }
 }
 
-// The southern summer runs past New Year, and counts with the journey that led to it.
-fn journey_year(date: Date, heading: Heading) -> Size? {
-  if heading is :south and date.day < year_days / 2 { Size.of(date.year - 1) } else { date.year }
+// A whole stay counts with the journey that it began in, however long the flock is stranded. The
+// southern summer runs past New Year, and counts with the journey that led to it.
+fn journey_year(today: Date, heading: Heading, days_stayed: Size) -> Size? {
+  first_day = if heading is :south { year_days / 2 } else { 0 }
+  Size.of(today.year + (today.day - days_stayed - first_day).floor_div(year_days))
 }
 
 // Returns none if no bird landed.

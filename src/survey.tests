@@ -142,7 +142,10 @@ test "birds that land more than half a year after a bloom count as late, and not
     == 480 - world.atlas.peak_day(:halcyon, :south, 1)
 }
 
-expect journey_year(Date { year: 3, day: 20 }, :south) == 2
-expect journey_year(Date { year: 3, day: 300 }, :south) == 3
-expect journey_year(Date { year: 3, day: 70 }, :north) == 3
-expect journey_year(Date { year: 0, day: 20 }, :south) is none
+expect journey_year(Date { year: 3, day: 20 }, :south, 0) == 2
+expect journey_year(Date { year: 3, day: 300 }, :south, 0) == 3
+expect journey_year(Date { year: 3, day: 70 }, :north, 0) == 3
+expect journey_year(Date { year: 0, day: 20 }, :south, 0) is none
+expect journey_year(Date { year: 3, day: 200 }, :south, 20) == 3
+expect journey_year(Date { year: 3, day: 200 }, :south, 21) == 2
+expect journey_year(Date { year: 3, day: 5 }, :north, 6) == 2
