@@ -207,6 +207,14 @@ test "the term ends on its last day even at the fastest pace, and can be carried
   }
 }
 
+test "Space leaves the verdict up, and the game paused" {
+  var player = Player.on_globe(21)
+  verdict = player.press("n".repeat(25))
+  expect verdict.contains("The chain has come apart") and verdict.contains("paused")
+  expect player.press(" ") == verdict and player.wait(5) == verdict
+  expect player.press("\r").contains("paused") and not player.sees("The chain")
+}
+
 // Returns a world whose last tern dies within the term, and the first day without it.
 fn doomed_world() -> (World, Date) {
   for luck in 0..100 {
