@@ -298,7 +298,7 @@ test "any keys at any size leave a whole screen, and three reserves at most" (
     session: ui.Session.new((80 + Int(wider), 24 + Int(taller) / 2)),
   }
 
-  keys = ["\r", "p", "j", "j", "k", " ", "+", "n", "\t", "?", "r", "3", "5"]
+  keys = ["\r", "p", "j", "j", "k", " ", "+", "n", "\t", "?", "r", "v", "3", "5"]
   for choice in choices {
     _ = player.press(keys[choice % keys.size])
     expect player.wait(1).contains("{player.app.world.birds().with_commas()} terns")
@@ -322,6 +322,7 @@ const keys_but_quit: [Str] = [
   "n",
   "?",
   "r",
+  "v",
   "1",
   "4",
 ]
@@ -349,4 +350,32 @@ test "on a screen that doesn't show the game, no key or time changes it, and q s
 
   _ = player.press("q")
   expect player.session.has_quit()
+}
+
+// The lines inside the card on a screen, if there is one.
+fn card_on(screen: Str) -> List<Text> {
+  screen.lines().filter_map(line => "{(try line.split_text("│").get(1)).trim()}")
+}
+
+test "whatever is pressed after a verdict, short of r, it can be had again just as it was given" (
+  choices: [u8; 8],
+) {
+  set_time_limit(120s)
+  app = each(Milestone.end_of_term, :last_death).approach()
+  var player = Player { app, session: ui.Session.new((80, 24)) }
+  var given = card_on(player.wait(5))
+  expect given.any(line => line.starts_with("Terns when you began"))
+
+  for key in choices.map(choice => key_for(choice)).filter(key => key != "r") {
+    had_terns = player.app.world.birds() > 0
+    _ = player.press(key)
+    screen = player.wait(2)
+    if had_terns and player.app.world.birds() == 0 { given = card_on(screen) }
+
+    recall = if screen.contains("You are warden") { "\rv" } else { "v" }
+    expect card_on(player.preview(recall)) == given
+  }
+
+  _ = player.press(if player.sees("You are warden") { "\rv" } else { "v" })
+  expect player.press("r").contains("Year 1   1 Jan")
 }
