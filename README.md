@@ -20,6 +20,7 @@ It needs a terminal of at least 80 by 24, and uses more room if there is any. In
 | n | Skip to New Year |
 | ← →, Tab, or 1 to 5 | Turn the page |
 | ? | Help |
+| v | Bring back the latest verdict |
 | r | At the verdict, try the same globe again |
 | q | Quit |
 

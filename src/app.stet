@@ -22,14 +22,27 @@ pub table Page | title: Str | subject: Subject {
   census       | "Census"   | :year
 }
 
+// The counts of terns on the day that a verdict was given.
+pub data Verdict { date: Date, at_start: Size, birds: Size, unprotected_birds: Size }
+
+pub fn Verdict.new(world: World, unprotected: World) -> Verdict {
+  Verdict {
+    date: world.date,
+    at_start: world.ledger.years[0].birds,
+    birds: world.birds(),
+    unprotected_birds: unprotected.birds(),
+  }
+}
+
 // A card covers the page, and no days pass while it's up.
-pub type Card = help | verdict
+pub type Card = help | verdict(Verdict)
 
 pub data App {
   world: World,
   // The same globe under the same weather, where nothing is ever protected.
   unprotected: World,
   card: Card? = :help,
+  latest_verdict: Verdict? = none,
   page: Page = :globe,
   stop: Stop = :aurora,
   flock: Size = 0,
@@ -74,6 +87,10 @@ pub fn App.toggle_reserve(edit self) {
   }
 }
 
+pub fn App.show_verdict(edit self) {
+  if @latest_verdict is some(verdict) { @card = :verdict(verdict) }
+}
+
 // Brings up the verdict when the term ends, or sooner if the last tern dies.
 fn App.live_day(edit self) {
   had_terns = @world.birds() > 0
@@ -83,7 +100,8 @@ fn App.live_day(edit self) {
 
   ends_term = @world.date == Date { year: term_years + 1, day: 0 }
   if had_terns and (ends_term or @world.birds() == 0) {
-    @card = :verdict
+    @latest_verdict = Verdict(@world, @unprotected)
+    @show_verdict()
     @page = :census
     @is_running = false
     @notice.clear()

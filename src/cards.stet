@@ -1,8 +1,8 @@
 // The cards that cover the page: how to play, and how the term went.
 import extra/tui { Frame, Run }
-import ./calendar { term_years }
+import ./app { Verdict }
+import ./calendar { day_text, term_years }
 import ./ink
-import ./world { World }
 
 const card_columns = 74
 
@@ -43,15 +43,18 @@ table judgment(percent: Int) -> Str {
   else    => "The chain has held, and the terns are thriving."
 }
 
-pub fn verdict(world: World, unprotected: World) -> List<List<Run>> {
-  at_start = world.ledger.years[0].birds
+pub fn verdict(given: Verdict) -> List<List<Run>> {
   [
-    heading(judgment((100 * world.birds()).ceil_div(at_start))),
+    heading(judgment((100 * given.birds).ceil_div(given.at_start))),
     [],
-    prose("Terns when you began      {at_start.with_commas().pad_start(7)}"),
-    prose("Terns today               {world.birds().with_commas().pad_start(7)}"),
-    prose("Today, with no reserves   {unprotected.birds().with_commas().pad_start(7)}"),
+    count("Terns when you began", given.at_start),
+    count("Terns on {day_text(given.date.day)} of year {given.date.year}", given.birds),
+    count("That day, with no reserves", given.unprotected_birds),
   ]
+}
+
+fn count(label: Str, birds: Size) -> List<Run> {
+  prose(label.pad_end(28) + birds.with_commas().pad_start(7))
 }
 
 // Draws a card in the middle of the frame.

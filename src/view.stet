@@ -47,11 +47,13 @@ fn show_game(edit app: App) {
 fn is_typed(char: Char) -> Bool { ui.is_pressed(:char(char)) }
 
 fn handle_card_keys(edit app: App, card: Card) {
-  if ui.is_pressed(:enter) or ui.is_pressed(:escape) or is_typed(' ') or is_typed('?') {
-    app.card = none
-  }
+  if ui.is_pressed(:enter) or ui.is_pressed(:escape) or is_typed('?') { app.card = none }
 
-  if card is :verdict and is_typed('r') { app.play_again() }
+  // The verdict comes up by itself, so a Space that was meant to pause mustn't close it.
+  match card {
+    :help => if is_typed(' ') { app.card = none }
+    :verdict(_) => if is_typed('r') { app.play_again() }
+  }
 }
 
 fn handle_keys(edit app: App) {
@@ -68,6 +70,7 @@ fn handle_keys(edit app: App) {
   if is_typed('+') or is_typed('=') { app.change_pace(1) }
   if is_typed('-') { app.change_pace(-1) }
   if is_typed('n') { app.skip_to_new_year() }
+  if is_typed('v') { app.show_verdict() }
   if is_typed('?') { app.card = :help }
 }
 
@@ -102,7 +105,7 @@ fn draw(edit frame: Frame, app: App) {
   draw_keys(edit frame, app)
   match app.card {
     some(:help) => cards.draw(edit frame, cards.help())
-    some(:verdict) => cards.draw(edit frame, cards.verdict(app.world, app.unprotected))
+    some(:verdict(verdict)) => cards.draw(edit frame, cards.verdict(verdict))
     none => {}
   }
 }
@@ -120,14 +123,21 @@ fn draw_globe_and_chart(edit page: Frame, app: App) {
 }
 
 fn draw_tabs(edit frame: Frame, app: App) {
-  frame.put_row(0, 1, Page.all.map(page => {
+  var tabs = Page.all.map(page => {
     number = Int(page) + 1
     if page == app.page {
       ink.run("[{number} {page.title}]", ink.white)
     } else {
       ink.run(" {number} {page.title} ", ink.gray)
     }
-  }))
+  })
+
+  // The row of keys has no room for this one at 80 columns.
+  if app.latest_verdict is not none and app.card is none {
+    tabs += [ink.run(" v", ink.gold), ink.run(" verdict", ink.gray)]
+  }
+
+  frame.put_row(0, 1, tabs)
 
   label = "globe no. {app.world.atlas.seed}"
   frame.put(frame.columns - label.size - 1, 1, label, ink.style(ink.slate))
@@ -168,7 +178,7 @@ fn draw_keys(edit frame: Frame, app: App) {
 
 fn key_hints(app: App) -> List<(Str, Str)> {
   if app.card is some(:help) { return [("Enter", "play"), ("q", "quit")] }
-  if app.card is some(:verdict) {
+  if app.card is some(:verdict(_)) {
     return [("Enter", "carry on"), ("r", "try this globe again"), ("q", "quit")]
   }
 

@@ -215,6 +215,63 @@ test "Space leaves the verdict up, and the game paused" {
   expect player.press("\r").contains("paused") and not player.sees("The chain")
 }
 
+test "Space closes the help, and doesn't start the game" {
+  var player = Player()
+  expect player.press("?").contains("You are warden")
+  expect not player.press(" ").contains("You are warden") and player.sees("paused")
+}
+
+// The verdict's lines that aren't blank, with single spaces.
+fn verdict_on(screen: Str) -> List<Text> {
+  card_on(screen).filter(line => not line.is_empty()).map(line => line.words().list().join(" "))
+}
+
+test "v brings the verdict back on any page, with the figures of its own day, and r works on it" {
+  var player = Player.on_globe(21)
+  expect player.press("n".repeat(25) + "\rn").contains("Year 27   1 Jan   191 terns")
+  for page in Page.all {
+    expect player.press("{Int(page) + 1}").contains("v verdict")
+    expect verdict_on(player.press("v")) == [
+      "The chain has come apart. A few terns still make the journey.",
+      "Terns when you began 3,965",
+      "Terns on 1 Jan of year 26 217",
+      "That day, with no reserves 217",
+    ]
+    expect player.press("\r").contains("{page.title}]")
+  }
+
+  restarted = player.press("vr")
+  expect restarted.contains("Year 1   1 Jan   3,965 terns") and not restarted.contains("verdict")
+  expect player.press("v") == restarted
+}
+
+test "before any verdict, v does nothing and isn't named" {
+  var player = Player()
+  before = player.press(each("", "n".repeat(24)))
+  expect player.press("v") == before and not before.contains("verdict")
+}
+
+test "no days pass under a verdict that's brought back, and the game goes on after it" {
+  var player = Player.on_globe(4294967295)
+  _ = player.press("n".repeat(25) + "\r ")
+  expect player.wait(5).contains("6 Jan") and player.sees("v verdict  globe no. 4294967295")
+  _ = player.press("v ")
+  expect player.wait(5).contains("Year 26   6 Jan") and player.sees("paused")
+  _ = player.press("\r")
+  expect player.wait(5).contains("Year 26  11 Jan")
+}
+
+test "when the last tern dies after the term, v brings back that verdict and not the first" {
+  set_time_limit(120s)
+  var player = Player.on_globe(21)
+  _ = player.press("n".repeat(25) + "\r" + "n".repeat(100))
+  date = player.app.world.date
+  given = verdict_on(player.press(""))
+  expect given[0] == "The last tern has gone." and date.year > 26
+  expect given[2] == "Terns on {day_text(date.day)} of year {date.year} 0"
+  expect verdict_on(player.press("\rnnv")) == given
+}
+
 // Returns a world whose last tern dies within the term, and the first day without it.
 fn doomed_world() -> (World, Date) {
   for luck in 0..100 {
