@@ -436,3 +436,22 @@ test "whatever is pressed after a verdict, short of r, it can be had again just 
   _ = player.press(if player.sees("You are warden") { "\rv" } else { "v" })
   expect player.press("r").contains("Year 1   1 Jan")
 }
+
+// The rows of a screen from the top of its card to the bottom, without the spaces at their ends.
+fn card_rows(screen: Str) -> List<Text> {
+  rows = screen.lines().map(line => "{line.trim()}")
+  top = rows.find_where(row => row.contains("╭")) else panic("there's no card")
+  bottom = rows.find_where(row => row.contains("╰")) else panic("the card is cut off")
+  copy rows[top..=bottom]
+}
+
+fn is_all_card(row: Str) -> Bool {
+  chars = row.char_list()
+  (chars[0], chars[chars.size - 1]) is ('╭', '╮') | ('│', '│') | ('╰', '╯')
+}
+
+test "at 80 by 24, no digits or bits of globe show beside a card" {
+  var player = Player.on_globe(21)
+  rows = card_rows(player.press(each("?", "n".repeat(25))))
+  expect rows.filter(row => not is_all_card(row)) == []
+}
