@@ -455,3 +455,21 @@ test "at 80 by 24, no digits or bits of globe show beside a card" {
   rows = card_rows(player.press(each("?", "n".repeat(25))))
   expect rows.filter(row => not is_all_card(row)) == []
 }
+
+test "over any page at any size, a card has its rows to itself, and leaves the header and the keys" (
+  wider: Extra,
+  taller: Extra,
+) {
+  set_time_limit(120s)
+  var player = Player { app: Milestone.end_of_term.approach(), session: ui.Session.new((80, 24)) }
+  _ = player.wait(5)
+  player.session.resize((80 + 2 * Int(wider) + each(0, 1), 24 + Int(taller)))
+  for page in Page.all {
+    for key in ["?", "v"] {
+      screen = player.press("\r{Int(page) + 1}{key}")
+      expect card_rows(screen).filter(row => not is_all_card(row)) == []
+      expect screen.contains("Year 26   1 Jan") and screen.contains("{page.title}]")
+      expect screen.lines()[23 + Int(taller)].contains("q quit")
+    }
+  }
+}
