@@ -57,10 +57,12 @@ fn count(label: Str, birds: Size) -> List<Run> {
   prose(label.pad_end(28) + birds.with_commas().pad_start(7))
 }
 
-// Draws a card in the middle of the frame.
+// Draws a card in the middle of the frame, with nothing beside it.
 pub fn draw(edit frame: Frame, lines: [List<Run>]) {
   left = (frame.columns - card_columns - 2) / 2
   top = (frame.rows - lines.size - 4) / 2
+  for row in 0..lines.size + 4 { ink.fill_row(edit frame, top + row, ink.night) }
+
   border = ink.style(ink.gray, ink.band)
   frame.put(left, top, "╭{"─".repeat(card_columns)}╮", border)
   for row in 1..=lines.size + 2 {
