@@ -1,4 +1,5 @@
 // A Session runs the view with no terminal.
+import extra/tui { Color }
 import ./atlas { Stop }
 import ./calendar { Date, term_years, year_days }
 import ./world { World, with_one_tern }
@@ -472,4 +473,23 @@ test "over any page at any size, a card has its rows to itself, and leaves the h
       expect screen.lines()[23 + Int(taller)].contains("q quit")
     }
   }
+}
+
+// The color of the first words on the screen that include this text.
+fn Player.color_of(edit self, text: Str) -> Color? {
+  frame = @session.render((edit provider) => with ui.View = edit provider { show(edit @app) })
+  frame.runs().flat_map(row => row).first_where(run => run.text.contains(text))?.style.color
+}
+
+test "the verdict is green where the chain has held, orange where it's frayed, and red for worse" {
+  (seed, protected, words, color, counts): (u32, List<Stop>, Str, Color, List<Text>) = each(
+    (21, [], "has come apart", ink.red, ["3,965", "217", "217"]),
+    (2, [:drift, :halcyon, :kelp], "has held", ink.green, ["3,694", "3,309", "1,282"]),
+    (1, [:drift, :halcyon, :kelp], "is frayed", ink.orange, ["3,834", "2,168", "917"]),
+    (62, [:drift, :halcyon, :lantern], "has come apart", ink.red, ["3,650", "800", "1,194"]),
+  )
+  var player = Player.on_globe(seed, protected)
+  lines = verdict_on(player.press("n".repeat(25)))
+  expect lines[1..].map(line => "{line.cut_last(' ').1 else ""}") == counts
+  expect player.color_of("The chain {words}") == color
 }
