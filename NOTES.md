@@ -29,7 +29,7 @@ None.
 - Where landings share a cell, the chart draws the one with the worst grade (poor, then thin, then good), and of those with the same grade the latest.
 - The chart's arrows cover the last twelve months, but its figures and the lines below it are about the latest journey. That's last year's until birds land, or are 60 days overdue. A whole stay counts with the journey in which the flock landed, even if it's stranded there into the next.
 - A refusal stays on the bottom row until the next key, New Year or the verdict.
-- The verdict comes after year 25, or when the last tern dies. It goes by the terns that are left, as a percentage of those at the start, rounded up: the chain is frayed from 40, has held from 75, and the terns thrive from 100. Play can go on after it. Nothing is saved.
+- The verdict comes after year 25, or when the last tern dies. It goes by the terns that are left, as a percentage of those at the start, rounded up: the chain is frayed from 40, has held from 75, and the terns thrive from 100. It's green where the chain has held, orange where it's frayed, and red for worse. Play can go on after it. Nothing is saved.
 - Nothing shows beside a card on the rows that it covers.
 - Enter, Esc and ? close either card. Space closes the help, and does nothing on the verdict.
 - Once there has been a verdict, v brings the latest one back on any page, and the row of pages names that key. The card keeps the judgment and figures of the day when it was given, and names that day. No days pass under it, r works on it, and a game that was running goes on when it's closed. Before any verdict, after r and on the help, v does nothing.

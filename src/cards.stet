@@ -1,18 +1,18 @@
 // The cards that cover the page: how to play, and how the term went.
-import extra/tui { Frame, Run }
+import extra/tui { Color, Frame, Run }
 import ./app { Verdict }
 import ./calendar { day_text, term_years }
 import ./ink
 
 const card_columns = 74
 
-fn heading(text: Str) -> List<Run> { [ink.run(text, ink.green, ink.band)] }
+fn heading(text: Str, color: Color) -> List<Run> { [ink.run(text, color, ink.band)] }
 
 fn prose(text: Str) -> List<Run> { [ink.run(text, ink.white, ink.band)] }
 
 pub fn help() -> List<List<Run>> {
   [
-    heading("You are warden of the terns for {term_years} years."),
+    heading("You are warden of the terns for {term_years} years.", ink.green),
     [],
     prose("They fly from one summer to the other, and fatten at stops on the way."),
     prose("They leave by the calendar, but their food blooms earlier each year."),
@@ -35,17 +35,18 @@ pub fn help() -> List<List<Run>> {
 }
 
 // `percent` compares the terns that are left with those at the start of the term.
-table judgment(percent: Int) -> Str {
-  0       => "The last tern has gone."
-  1..=39  => "The chain has come apart. A few terns still make the journey."
-  40..=74 => "The chain is frayed, but it still reaches from pole to pole."
-  75..=99 => "The chain has held."
-  else    => "The chain has held, and the terns are thriving."
+table judgment(percent: Int) -> (Color, Str) {
+  0       => (ink.red, "The last tern has gone.")
+  1..=39  => (ink.red, "The chain has come apart. A few terns still make the journey.")
+  40..=74 => (ink.orange, "The chain is frayed, but it still reaches from pole to pole.")
+  75..=99 => (ink.green, "The chain has held.")
+  else    => (ink.green, "The chain has held, and the terns are thriving.")
 }
 
 pub fn verdict(given: Verdict) -> List<List<Run>> {
+  (color, words) = judgment((100 * given.birds).ceil_div(given.at_start))
   [
-    heading(judgment((100 * given.birds).ceil_div(given.at_start))),
+    heading(words, color),
     [],
     count("Terns when you began", given.at_start),
     count("Terns on {day_text(given.date.day)} of year {given.date.year}", given.birds),
@@ -78,11 +79,11 @@ test "every line of the help fits on its card" {
 }
 
 test judgment {
-  0   => "The last tern has gone."
-  39  => "The chain has come apart. A few terns still make the journey."
-  40  => "The chain is frayed, but it still reaches from pole to pole."
-  74  => "The chain is frayed, but it still reaches from pole to pole."
-  75  => "The chain has held."
-  99  => "The chain has held."
-  100 => "The chain has held, and the terns are thriving."
+  0   => (ink.red, "The last tern has gone.")
+  39  => (ink.red, "The chain has come apart. A few terns still make the journey.")
+  40  => (ink.orange, "The chain is frayed, but it still reaches from pole to pole.")
+  74  => (ink.orange, "The chain is frayed, but it still reaches from pole to pole.")
+  75  => (ink.green, "The chain has held.")
+  99  => (ink.green, "The chain has held.")
+  100 => (ink.green, "The chain has held, and the terns are thriving.")
 }
