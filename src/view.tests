@@ -493,3 +493,16 @@ test "the verdict is green where the chain has held, orange where it's frayed, a
   expect lines[1..].map(line => "{line.cut_last(' ').1 else ""}") == counts
   expect player.color_of("The chain {words}") == color
 }
+
+// The words of a year's row in the census table: year, last, chicks, aged, hunger, at sea, count.
+fn census_row(screen: Str, year: Int) -> List<Str> {
+  rows = screen.lines()[3..19].map(line => copy line.words().list().last_items(7))
+  rows.first_where(row => row.first() == "{year}") else panic("year {year} isn't shown")
+}
+
+test "the census says 0 of a year with no chicks, or with none lost at sea" {
+  var bare = Player.on_globe(21), guarded = Player.on_globe(62, [:drift, :halcyon, :lantern])
+  term = "n".repeat(25) + "\r"
+  expect census_row(bare.press(term), 22) == ["22", "690", "0", "-51", "-205", "-58", "376"]
+  expect census_row(guarded.press(term), 24)[5] == "0"
+}
