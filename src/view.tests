@@ -506,3 +506,15 @@ test "the census says 0 of a year with no chicks, or with none lost at sea" {
   expect census_row(bare.press(term), 22) == ["22", "690", "0", "-51", "-205", "-58", "376"]
   expect census_row(guarded.press(term), 24)[5] == "0"
 }
+
+test "no page puts a sign on a zero, in good years or bad" (seed: u32) {
+  set_time_limit(120s)
+  var player = Player.on_globe(seed)
+  for _ in 0..3 {
+    if player.press("n".repeat(10)).contains("carry on") { _ = player.press("\r") }
+    for page in Page.all {
+      screen = player.press("{Int(page) + 1}")
+      expect screen.words().filter(word => word is "+0" | "-0") == []
+    }
+  }
+}
