@@ -23,10 +23,10 @@ fn table_row(ledger: Ledger, year: Size) -> List<Run> {
   last = if year == 0 { ledger.founders } else { ledger.years[year - 1].birds }
   [
     ink.run("{year}".pad_start(4) + "{last}".pad_start(6), ink.gray),
-    ink.run("+{census.chicks}".pad_start(7), ink.green),
-    ink.run("-{census.losses.aged}".pad_start(6), ink.gray),
-    ink.run("-{census.losses.starved}".pad_start(7), ink.orange),
-    ink.run("-{census.losses.exhausted}".pad_start(7), ink.red),
+    ink.run(ink.signed(census.chicks).pad_start(7), ink.green),
+    ink.run(ink.signed(-census.losses.aged).pad_start(6), ink.gray),
+    ink.run(ink.signed(-census.losses.starved).pad_start(7), ink.orange),
+    ink.run(ink.signed(-census.losses.exhausted).pad_start(7), ink.red),
     ink.run("{census.birds}".pad_start(6), ink.white),
   ]
 }
