@@ -32,7 +32,19 @@ It needs a terminal of at least 80 by 24, and uses more room if there is any. In
 | 4 Flocks | Each flock's fat, what it's doing and why, and the stops that it remembers |
 | 5 Census | Each year's count, and the chicks and losses of as many recent years as fit |
 
-A flock can cross two or three bands of stops on a full load of fat, so reserves do most when they're spread along the route, at stops that many birds use. A reserve can also do harm, by drawing flocks to a coast where the wind is against them. On its own, one at Bramble Bank or Lantern Rock often does.
+A flock can cross two or three bands of stops on a full load of fat, so reserves do most when they're spread along the route, at stops that many birds use.
+
+Four stops tend to waste a reserve, and pages 1 to 3 show a caution when you choose one. A reserve at Bramble Bank can draw southbound flocks into a headwind, one at Lantern Rock can do that to northbound flocks, and one at a summer home seldom helps. These are the terns that were left on average, on globes 1 to 60, with a single reserve kept for the whole term:
+
+| Reserve | Terns left |
+|-|-|
+| None | 545 |
+| Bramble Bank | 427 |
+| Lantern Rock | 529 |
+| The two homes | 533 and 536 |
+| Each of the other ten stops | 688 to 1,022 |
+
+One game's comparison with no reserves is partly luck. A small change can send a flock into other weather, so the same reserves can do well on one globe and badly on the next.
 
 ## What's proved
 - A flock sets off only for a stop that it remembers or can see, and only if its fat would last the distance in the wind where it is. It sets off only the way that its calendar says, and lands only at the stop that it chose, no sooner than the wind allows. When it looks for a stop ahead, it finds one if any meets those conditions. If the stop is in sight, it expects the fishing that's really there that morning, and otherwise what it remembers. No bird dies of running out of fat over the sea unless the wind turns out worse than its flock expected.
@@ -47,4 +59,4 @@ A flock can cross two or three bands of stops on a full load of fat, so reserves
 Which of the possible stops a flock prefers, when it moves on, how good it remembers the fishing to be, and how many birds hatch and die. How much a bird can catch from a stock, and how fast the blooms move. That a reserve makes a bloom linger, and that good reserves save terns, which holds over several globes but not on every one. The globe's distances, and which stops they put in sight. What the survey makes of each day, that a key protects the chosen stop, and everything on the screen. Overflow and indexes that the compiler couldn't prove safe are checked at run time.
 
 ## Where things are
-In src/, `atlas`, `food`, `wind`, `route`, `flock`, `reserves`, `census` and `survey` are the parts of the simulation, and `world` runs them a day at a time. `app` is the state of the interface, `view` has the keys and the layout, and `globe`, `chart`, `trend`, `roster`, `register` and `cards` draw the pages. NOTES.md has the rules in more detail.
+In src/, `atlas`, `food`, `wind`, `route`, `flock`, `reserves`, `census` and `survey` are the parts of the simulation, and `world` runs them a day at a time. `app` is the state of the interface, `view` has the keys and the layout, and `globe`, `chart`, `trend`, `roster`, `register`, `caution` and `cards` draw the pages. NOTES.md has the rules in more detail.

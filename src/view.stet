@@ -4,6 +4,7 @@ import extra/tui { Frame }
 import ./app { App, Card, Page }
 import ./calendar { day_text }
 import ./cards
+import ./caution
 import ./chart
 import ./globe
 import ./ink
@@ -87,8 +88,14 @@ fn draw(edit frame: Frame, app: App) {
   var page = ink.blank(frame.columns, frame.rows - header_rows - footer_rows)
   match app.page {
     :globe => draw_globe_and_chart(edit page, app)
-    :chart => chart.draw(edit page, app.world, app.stop)
-    :trend => trend.draw(edit page, app.world, app.stop)
+    :chart => {
+      chart.draw(edit page, app.world, app.stop)
+      caution.draw(edit page, app.stop)
+    }
+    :trend => {
+      trend.draw(edit page, app.world, app.stop)
+      caution.draw(edit page, app.stop)
+    }
     :flocks => roster.draw(edit page, app.world, app.flock)
     :census => register.draw(edit page, app.world.ledger, app.unprotected.ledger)
   }
@@ -119,6 +126,7 @@ fn draw_globe_and_chart(edit page: Frame, app: App) {
 
   var right = ink.blank(page.columns - left.columns, page.rows)
   chart.draw(edit right, app.world, app.stop)
+  caution.draw(edit right, app.stop)
   page.put_frame(left.columns, 0, right)
 }
 
