@@ -16,13 +16,14 @@ pub fn help() -> List<List<Run>> {
     [],
     prose("They fly from one summer to the other, and fatten at stops on the way."),
     prose("They leave by the calendar, but their food blooms earlier each year."),
-    [],
     prose("You have three reserves. A reserve keeps the fishing fleets out, so a"),
     prose("bloom lingers for birds that come late. It stays until New Year, and"),
     prose("then you may move it. Watch the chart for hungry landings (△▽)."),
     [],
     prose("On the globe a letter is a stop, green is a bloom and ↑↓ is a wind."),
     prose("Flocks fly as ▲▼ and rest as v, and turn red as their fat runs out."),
+    prose("On the chart, +12 means birds landed 12 days after the peak, and -12"),
+    prose("before it. ~12 means none came, but they were due 12 days after it."),
     [],
     ink.key_hints([("↑↓", "choose a stop"), ("Enter", "protect it, or lift its reserve")]),
     ink.key_hints([

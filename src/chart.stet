@@ -56,7 +56,7 @@ pub fn draw(edit frame: Frame, world: World, selected: Stop) {
     ink.run("△▽", ink.red),
     ink.run(" hungry", ink.gray),
   ])
-  frame.put(1, below + 2, "+12 days after the peak  ~12 if any came", ink.style(ink.gray))
+  frame.put(1, below + 2, "+ days late  - days early  ~ no birds came", ink.style(ink.gray))
 }
 
 fn draw_stop(edit frame: Frame, layout: Layout, world: World, stop: Stop, is_selected: Bool) {

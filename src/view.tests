@@ -142,6 +142,14 @@ test "birds that catch the end of a bloom, and then go hungry, are drawn as hung
   }
 }
 
+test "the legend and the help say what a plus, a minus and a ~ mean" {
+  var player = Player()
+  expect player.press(each("1jj", "2jj")).contains("+ days late  - days early  ~ no birds came")
+  help = card_on(player.press("?")).join(" ")
+  expect help.contains("+12 means birds landed 12 days after the peak, and -12 before it.")
+  expect help.contains("~12 means none came, but they were due 12 days after it.")
+}
+
 test "the page of flocks says what each is doing, and the arrows choose a flock there" {
   var player = Player()
   expect player.press("4").count("at Nether Ice, staying for the summer") == 12
