@@ -54,9 +54,10 @@ One game's comparison with no reserves is partly luck. A small change can send a
 - No more than three stops are protected at once. A spare reserve can always be placed, and placing or lifting one changes no other stop's protection. Once a day has passed it stays until New Year, and at any other time it can be lifted, which makes it spare again. No stop ever has less food for being protected overnight.
 - A flock never leaves a summer home before its day in the calendar, which never changes. From that day on it stays only while no stop is in reach.
 - Every bloom peaks earlier each year, by a tenth of a day or more. Its food comes earlier with it: more grows than last year on each of the ten days before the new peak, and less on each of the ten after the old one. The date on the screen is rounded to a day, so it often stays the same. It never gets later, it gets earlier in any ten years, and no day of that year grows more food at that stop.
+- For each cell of a stop's row that has landings, the chart picks one of them, and none of the others has a worse grade. Averaging and grading a stay, breaking a tie and drawing the arrow are only tested.
 
 ## What's only tested
-Which of the possible stops a flock prefers, when it moves on, how good it remembers the fishing to be, and how many birds hatch and die. How much a bird can catch from a stock, and how fast the blooms move. That a reserve makes a bloom linger, and that good reserves save terns, which holds over several globes but not on every one. The globe's distances, and which stops they put in sight. What the survey makes of each day, that a key protects the chosen stop, and everything on the screen. Overflow and indexes that the compiler couldn't prove safe are checked at run time.
+Which of the possible stops a flock prefers, when it moves on, how good it remembers the fishing to be, and how many birds hatch and die. How much a bird can catch from a stock, and how fast the blooms move. That a reserve makes a bloom linger, and that good reserves save terns, which holds over several globes but not on every one. That a globe's yearly counts stay the same from one version to the next, which is checked on three globes. The globe's distances, and which stops they put in sight. What the survey makes of each day, that a line which tells of hunger has a hollow arrow in its row, that a key protects the chosen stop, and everything on the screen. Overflow and indexes that the compiler couldn't prove safe are checked at run time.
 
 ## Where things are
 In src/, `atlas`, `food`, `wind`, `route`, `flock`, `reserves`, `census` and `survey` are the parts of the simulation, and `world` runs them a day at a time. `app` is the state of the interface, `view` has the keys and the layout, and `globe`, `chart`, `trend`, `roster`, `register`, `caution` and `cards` draw the pages. NOTES.md has the rules in more detail.

@@ -98,6 +98,19 @@ fn draw_stop(edit frame: Frame, layout: Layout, world: World, stop: Stop, is_sel
 // The landing to draw in each cell of a stop's row: the one that fared worst, and of equals the
 // latest. `landings` are in order of time.
 fn shown_landings(landings: [Landing], stop: Stop, layout: Layout) -> Map<Int, Landing> {
+  // No landing is hidden by one that fared better.
+  claim every landing in landings {
+    if landing.stop == stop {
+      result.get(layout.cell_of(landing.date.day)) is some(drawn)
+        and hardship(drawn) >= hardship(landing)
+    }
+  }
+
+  // Each is one of this stop's landings, in the cell of its own day.
+  claim every cell, drawn in result {
+    landings.has(drawn) and drawn.stop == stop and layout.cell_of(drawn.date.day) == cell
+  }
+
   var shown = Map<Int, Landing>()
   for landing in landings {
     if landing.stop != stop { continue }
