@@ -12,11 +12,13 @@ None.
 6. Birds leave their summer homes by the calendar, and every bloom peaks earlier each year.
 7. When the line under the chart calls a journey's fishing thin or poor, and all its landings are on the chart, that stop's row has a hollow arrow.
 8. The same globe with the same reserves gives the same census, every year. A change to the screen never alters it.
+9. In every year's report, Starved and At sea add up to that year's census losses to hunger and at sea, and each stop's crossings add up to its At sea.
+10. A finished year's figures and stars never change.
 
 ## Other rules that a player would notice
 - A year has twelve months of 30 days. Year 0 is lived before the game opens, with no reserves, so the charts start full. If the terns declined in it, it's lived again with other weather.
 - Fishing fleets take a share of each stop's food every day, and a reserve keeps them out. It can't move a bloom.
-- A reserve may cost terns, so long as the game warns of it. On pages 1 to 3, Bramble Bank, Lantern Rock and the two homes show a caution whenever they're chosen, protected or not. It takes the place of nothing but the chart's legend, and protecting the stop still takes one key.
+- A reserve may cost terns, so long as the game warns of it. On pages 1 to 3 and 6, Bramble Bank, Lantern Rock and the two homes show a caution whenever they're chosen, protected or not. It takes the place of nothing but the chart's legend, and protecting the stop still takes one key.
 - A reserve works at once. It can be taken back until a day has passed. One that's lifted and put back is new again. The two summer homes can be protected like any other stop.
 - Each stop's blooms move 0.1 to 0.4 days a year, and up to 3.6 days a year more during one warm spell of ten years. At the two homes, the spell adds at most 0.8. The food follows the exact peak, and the screen shows the nearest day.
 - Flocks turn north on 1 March and south on 16 August, each up to six days sooner or later. One that's still on its way turns around, after finishing any flight that it's on. One with too little fat to reach any stop stays until it has enough, or the wind eases.
@@ -28,6 +30,15 @@ None.
 - The chart judges a landing by its flock's whole stay: the fishing is averaged over every day that each bird ended there, and graded as for the line below. While the flock is still there it goes by the days so far, and once the flock has left or died out it never changes. The arrow stays on the day of landing.
 - Where landings share a cell, the chart draws the one with the worst grade (poor, then thin, then good), and of those with the same grade the latest.
 - The chart's arrows cover the last twelve months, but its figures and the lines below it are about the latest journey. That's last year's until birds land, or are 60 days overdue. A whole stay counts with the journey in which the flock landed, even if it's stranded there into the next.
+- The chart is centered in the page's height. Its caution goes just below its legend, or over the legend if there's no room below. The chart's two figures always have a space between them.
+- The report goes by the calendar year, with both directions together. A landing counts in the year of its day, with the birds that were alive at the end of that day. It's late from 10 days after its own journey's peak date, which for southbound birds early in the year is last year's. It's hungry if its stay was thin or poor, as for the arrows, going by its days up to New Year.
+- A death counts in the year when it happened. Birds that run out of fat count with the stop that they left, even on the day of landing. Birds that starve on that day count with the stop where they landed.
+- The report marks a stop as that year's reserve if it was one on any day that was lived. One that's placed and taken back on the same day doesn't count, and nor does one that's lifted on 1 January.
+- The stars go to the three stops with the most late birds, then the most landed, then the first in order. The four cautioned stops and those where no bird landed get none, so there may be fewer than three.
+- The report lists the chosen stop's crossings that lost birds, worst first, with ties in the stops' order. If they don't all fit, it ends with the sum of the rest.
+- [ and ] work only on the report, and stop at year 0 and at the latest finished year. Every New Year sets the report to the latest, however it's reached and whichever page is showing.
+- A running game pauses on each 1 January, before that day is lived, and turns to the report, unless a verdict is due. The next Space that runs it goes back to the page that was showing, unless the page has been turned since, by a key or by a verdict. n, 6, [ and ] don't turn it.
+- The row of pages shortens "globe no. 21" to "globe 21" or "#21" when it needs the room, and always has every digit.
 - A refusal stays on the bottom row until the next key, New Year or the verdict.
 - The verdict comes after year 25, or when the last tern dies. It goes by the terns that are left, as a percentage of those at the start, rounded up: the chain is frayed from 40, has held from 75, and the terns thrive from 100. It's green where the chain has held, orange where it's frayed, and red for worse. Play can go on after it. Nothing is saved.
 - Nothing shows beside a card on the rows that it covers.
