@@ -8,7 +8,7 @@ import ./survey { Landing, Passage }
 import ./world { World }
 
 // The chart needs this many columns, at two for each month.
-pub const min_columns = 43
+pub const min_columns = 44
 
 // A wide chart has room for whole names.
 data Layout { is_wide: Bool, left: Int, width: Int, row_height: Int }
@@ -16,7 +16,7 @@ data Layout { is_wide: Bool, left: Int, width: Int, row_height: Int }
 fn Layout.new(frame: Frame) -> Layout {
   is_wide = frame.columns >= 70
   left = if is_wide { 16 } else { 11 }
-  room = frame.columns - left - if is_wide { 15 } else { 8 }
+  room = frame.columns - left - if is_wide { 15 } else { 9 }
   Layout {
     is_wide,
     left,
@@ -27,8 +27,9 @@ fn Layout.new(frame: Frame) -> Layout {
 
 fn Layout.cell_of(self, day: Int) -> Int { day * @width / year_days }
 
+// A narrow chart's figures can fill their four columns, so it leaves a fifth between them.
 fn Layout.figures_column(self, heading: Heading) -> Int {
-  @left + @width + Int(heading) * if @is_wide { 7 } else { 4 }
+  @left + @width + Int(heading) * if @is_wide { 7 } else { 5 }
 }
 
 pub fn draw(edit frame: Frame, world: World, selected: Stop) {

@@ -119,7 +119,7 @@ fn draw(edit frame: Frame, app: App) {
 
 // A cell is about twice as tall as it's wide.
 fn draw_globe_and_chart(edit page: Frame, app: App) {
-  globe_rows = min(page.rows, (page.columns - chart.min_columns - 1) / 2)
+  globe_rows = min(page.rows, (page.columns - chart.min_columns) / 2)
   var left = ink.blank(2 * globe_rows, globe_rows)
   globe.draw(edit left, app.world, app.stop)
   page.put_frame(0, (page.rows - globe_rows) / 2, left)

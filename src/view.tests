@@ -142,6 +142,16 @@ test "birds that catch the end of a bloom, and then go hungry, are drawn as hung
   }
 }
 
+test "on page 1, a figure of three digits is whole and apart from its neighbor, at any width" {
+  var player = Player.on_globe(21)
+  _ = player.press("n".repeat(25) + "\rn1")
+  for columns in 80..=160 {
+    player.session.resize((columns, 24))
+    row = player.press("").lines()[3 + Int(Stop.kelp)]
+    expect row.words().list().last_items(2) == ["~37", "+105"]
+  }
+}
+
 test "the legend and the help say what a plus, a minus and a ~ mean" {
   var player = Player()
   expect player.press(each("1jj", "2jj")).contains("+ days late  - days early  ~ no birds came")
