@@ -10,14 +10,14 @@ table caution(stop: Stop) -> Str? {
   _                  => none
 }
 
-// Takes the last row of a chart, or the last two of a narrow one. Those are blank, or else they
-// hold its legend.
-pub fn draw(edit chart: Frame, stop: Stop) {
+// Takes one row from `top`, or two of a narrow frame. It moves up if it would run off the bottom,
+// where a chart has a blank row or its legend.
+pub fn draw(edit frame: Frame, top: Int, stop: Stop) {
   text = caution(stop) else return
-  lines = tui.wrap([ink.run(text, ink.orange)], chart.columns - 2)
+  lines = tui.wrap([ink.run(text, ink.orange)], frame.columns - 2)
   for at, runs in lines {
-    row = chart.rows - lines.size + at
-    ink.fill_row(edit chart, row, ink.night)
-    chart.put_row(1, row, runs)
+    row = min(top, frame.rows - lines.size) + at
+    ink.fill_row(edit frame, row, ink.night)
+    frame.put_row(1, row, runs)
   }
 }

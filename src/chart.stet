@@ -10,19 +10,28 @@ import ./world { World }
 // The chart needs this many columns, at two for each month.
 pub const min_columns = 44
 
+// The months above the stops, and the mark for today and the legend below them.
+const other_rows = 4
+
 // A wide chart has room for whole names.
-data Layout { is_wide: Bool, left: Int, width: Int, row_height: Int }
+data Layout { is_wide: Bool, left: Int, width: Int, top: Int, row_height: Int }
 
 fn Layout.new(frame: Frame) -> Layout {
   is_wide = frame.columns >= 70
   left = if is_wide { 16 } else { 11 }
   room = frame.columns - left - if is_wide { 15 } else { 9 }
-  Layout {
-    is_wide,
-    left,
-    width: room / 12 * 12,
-    row_height: if frame.rows >= 2 * stop_count + 4 { 2 } else { 1 },
-  }
+  row_height = if frame.rows >= 2 * stop_count + other_rows { 2 } else { 1 }
+
+  // It's centered, except that the first two spare rows go below it, where a caution may need them.
+  spare_rows = frame.rows - stop_count * row_height - other_rows
+  top = if spare_rows > 2 { spare_rows / 2 } else { 0 }
+  Layout { is_wide, left, width: room / 12 * 12, top, row_height }
+}
+
+// The first row below the legend of the chart that's drawn on this frame.
+pub fn row_below(frame: Frame) -> Int {
+  layout = Layout(frame)
+  layout.top + stop_count * layout.row_height + other_rows
 }
 
 fn Layout.cell_of(self, day: Int) -> Int { day * @width / year_days }
@@ -37,17 +46,17 @@ pub fn draw(edit frame: Frame, world: World, selected: Stop) {
   month_width = layout.width / 12
   for at, month in months {
     label = month.first_bytes(if month_width > 3 { 3 } else { 1 })
-    frame.put(layout.left + at * month_width, 0, label, ink.style(ink.gray))
+    frame.put(layout.left + at * month_width, layout.top, label, ink.style(ink.gray))
   }
 
   for heading in Heading.all {
     title = if layout.is_wide { " late {ink.arrow(heading)}" } else { "   {ink.arrow(heading)}" }
-    frame.put(layout.figures_column(heading), 0, title, ink.style(ink.gray))
+    frame.put(layout.figures_column(heading), layout.top, title, ink.style(ink.gray))
   }
 
   for stop in Stop.all { draw_stop(edit frame, layout, world, stop, stop == selected) }
 
-  below = 1 + stop_count * layout.row_height
+  below = layout.top + 1 + stop_count * layout.row_height
   frame.put(layout.left + layout.cell_of(world.date.day) - 6, below, "today ╵", ink.style(ink.gray))
   frame.put_row(1, below + 1, [
     ink.run("▂▅▂", ink.green),
@@ -61,7 +70,7 @@ pub fn draw(edit frame: Frame, world: World, selected: Stop) {
 }
 
 fn draw_stop(edit frame: Frame, layout: Layout, world: World, stop: Stop, is_selected: Bool) {
-  row = 1 + Int(stop) * layout.row_height
+  row = layout.top + 1 + Int(stop) * layout.row_height
   background = if is_selected { ink.band } else { ink.night }
   for line in 0..layout.row_height { ink.fill_row(edit frame, row + line, background) }
 

@@ -88,13 +88,10 @@ fn draw(edit frame: Frame, app: App) {
   var page = ink.blank(frame.columns, frame.rows - header_rows - footer_rows)
   match app.page {
     :globe => draw_globe_and_chart(edit page, app)
-    :chart => {
-      chart.draw(edit page, app.world, app.stop)
-      caution.draw(edit page, app.stop)
-    }
+    :chart => draw_chart(edit page, app)
     :trend => {
       trend.draw(edit page, app.world, app.stop)
-      caution.draw(edit page, app.stop)
+      caution.draw(edit page, page.rows - 1, app.stop)
     }
     :flocks => roster.draw(edit page, app.world, app.flock)
     :census => register.draw(edit page, app.world.ledger, app.unprotected.ledger)
@@ -125,9 +122,13 @@ fn draw_globe_and_chart(edit page: Frame, app: App) {
   page.put_frame(0, (page.rows - globe_rows) / 2, left)
 
   var right = ink.blank(page.columns - left.columns, page.rows)
-  chart.draw(edit right, app.world, app.stop)
-  caution.draw(edit right, app.stop)
+  draw_chart(edit right, app)
   page.put_frame(left.columns, 0, right)
+}
+
+fn draw_chart(edit frame: Frame, app: App) {
+  chart.draw(edit frame, app.world, app.stop)
+  caution.draw(edit frame, chart.row_below(frame), app.stop)
 }
 
 fn draw_tabs(edit frame: Frame, app: App) {

@@ -133,7 +133,7 @@ test "birds that catch the end of a bloom, and then go hungry, are drawn as hung
   for (page, size, row, column, cells) in [
     ("2", (80, 24), 12, 20, 8),
     ("1", (80, 24), 12, 49, 4),
-    ("2", (160, 46), 22, 26, 20),
+    ("2", (160, 46), 26, 26, 20),
   ] {
     player.session.resize(size)
     screen = player.press(page)
@@ -550,7 +550,7 @@ fn caution_on(screen: Str) -> (Text, Int, Int)? {
   top = try rows.find_where(row => row.contains("A reserve "))
   left = rows[top].cut_text("A reserve ").0.char_count()
   parts = rows[top..rows.size - footer_rows].map(row => columns_from(row, left))
-  (parts.join(" "), left, top)
+  (parts.filter(part => not part.is_empty()).join(" "), left, top)
 }
 
 fn columns_from(row: Str, left: Int) -> Text {
@@ -616,5 +616,25 @@ test "at any size, a caution is whole, and takes the place of nothing but the ch
         }
       }
     }
+  }
+}
+
+test "at any height the chart is centered, and its caution is by its legend" {
+  var player = Player()
+  _ = player.press(each("1j", "2j"))
+  columns = each(80, 160)
+  for rows in 24..=60 {
+    player.session.resize((columns, rows))
+    screen = player.press("")
+    lines = screen.lines()
+    top = (lines.find_where(line => line.contains(" Aurora ")) else panic("it has no stops")) - 1
+    bottom = (lines.find_where(line => line.contains("today ╵")) else panic("it has no today")) + 3
+    (above, below) = (top - header_rows, rows - footer_rows - bottom)
+    expect below - above is 0 | 1 or (above, below) == (0, 2)
+    if rows == 46 { expect (above, below) == (4, 4) }
+
+    caution_rows = if screen.contains(cautions[1].1) { 1 } else { 2 }
+    expect caution_on(screen)?.2 == bottom - max(caution_rows - below, 0)
+    expect screen.contains("~ no birds came") == (below >= caution_rows)
   }
 }
