@@ -139,9 +139,9 @@ test "the shift that's promised for next year is how far each of the stop's bloo
 }
 
 // One flock's stay at a stop. `days` has its birds and the fishing on each day that it ended there.
-data Visit { landed: Date, stop: Stop, heading: Heading, days: List<(Int, Catch)> = [] }
+pub data Visit { landed: Date, stop: Stop, heading: Heading, days: List<(Int, Catch)> = [] }
 
-fn Visit.fare(self) -> ink.Fare {
+pub fn Visit.fare(self) -> ink.Fare {
   caught = @days.sum(((birds, catch_rate)) => birds * catch_rate)
   ink.fare(caught / @days.sum(((birds, _)) => birds))
 }
@@ -151,9 +151,13 @@ fn Visit.is_charted(self, today: Date) -> Bool {
 }
 
 // A world, and every visit since year 1 began, found by watching its flocks.
-type Diary { world: World, visits: List<Visit> = [], latest_visits: Map<Int, Int> = Map() }
+pub type Diary {
+  pub world: World,
+  pub visits: List<Visit> = [],
+  latest_visits: Map<Int, Int> = Map(),
+}
 
-fn Diary.new(seed: u32, protected: [Stop]) -> Diary {
+pub fn Diary.new(seed: u32, protected: [Stop]) -> Diary {
   var world = World(seed)
   for stop in protected {
     world.toggle_reserve(stop) catch _ { panic("there are three reserves") }
@@ -162,7 +166,7 @@ fn Diary.new(seed: u32, protected: [Stop]) -> Diary {
   Diary { world }
 }
 
-fn Diary.live(edit self, days: Int) {
+pub fn Diary.live(edit self, days: Int) {
   for _ in 0..days {
     date = @world.date
     were_flying = @world.flocks.map(flock => flock.activity is :flying(_))

@@ -2,7 +2,7 @@
 import extra/tui { Color, Frame, Run, Style }
 import ./atlas { Heading }
 import ./calendar { term_years }
-import ./flock { Flock, hungry_fat, upkeep }
+import ./flock { Flock, hungry_fat, is_good_fishing, upkeep }
 import ./food { Catch }
 
 pub const night: Color = :rgb(10, 14, 26)
@@ -50,7 +50,7 @@ pub table Fare | color: Color {
 }
 
 pub fn fare(catch_rate: Catch) -> Fare {
-  if catch_rate >= upkeep + 250 {
+  if is_good_fishing(catch_rate) {
     :good
   } else if catch_rate >= upkeep + 120 {
     :thin

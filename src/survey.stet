@@ -14,8 +14,18 @@ fn Haul.add_day(edit self, birds: Size, catch_rate: Catch) {
 
 pub fn Haul.catch_rate(self) -> Catch { @caught / @bird_days }
 
-// `flock` is a position among the world's flocks, and `haul` covers its stay so far.
-pub data Landing { date: Date, stop: Stop, heading: Heading, birds: Size, flock: Size, haul: Haul }
+pub data Landing {
+  date: Date,
+  stop: Stop,
+  heading: Heading,
+  birds: Size,
+  // How long after the peak of its own journey's bloom it came.
+  days_late: Int,
+  // A position among the world's flocks.
+  flock: Size,
+  // This covers its stay so far.
+  haul: Haul,
+}
 
 // Sums over the birds that called at one stop on one journey.
 data Tally { birds: Size = 0, days_late: Int = 0, haul: Haul = Haul {} }
@@ -56,12 +66,14 @@ pub fn Survey.observe(
     if stay.reason is :just_landed {
       tally.birds += flock.birds
       day = (date.year - year) * year_days + date.day
-      tally.days_late += flock.birds * (day - atlas.peak_day(stay.stop, stay.heading, year))
+      days_late = day - atlas.peak_day(stay.stop, stay.heading, year)
+      tally.days_late += flock.birds * days_late
       @landings.push(Landing {
         date,
         stop: stay.stop,
         heading: stay.heading,
         birds: flock.birds,
+        days_late,
         flock: at,
         haul: Haul {},
       })

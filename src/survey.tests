@@ -20,6 +20,7 @@ test "the survey agrees with a diary of every landing" {
           stop: leg.prospect.stop,
           heading: leg.heading,
           birds: flock.birds,
+          days_late: 0,
           flock: at,
           haul: Haul {},
         })
@@ -27,8 +28,9 @@ test "the survey agrees with a diary of every landing" {
     }
   }
 
-  // The chart's tests check each haul.
-  recorded = world.survey.landings.map(landing => Landing { ..landing, haul: Haul {} })
+  // The chart's tests check each haul, and the logbook's which landings were late.
+  recorded =
+    world.survey.landings.map(landing => Landing { ..landing, days_late: 0, haul: Haul {} })
   expect diary.size > 50 and recorded == diary
   for stop in Stop.all {
     landed = diary.filter(landing => landing.stop == stop and landing.heading is :north)

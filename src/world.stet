@@ -5,6 +5,7 @@ import ./calendar { Date, year_days }
 import ./census { Ledger }
 import ./flock { Flock, Surroundings, food_used, keeps_rules, least_eaten }
 import ./food { Catch, Shoal, bloom_growth }
+import ./logbook { Logbook }
 import ./reserves { Reserves }
 import ./survey { Survey }
 import ./wind { Wind }
@@ -24,6 +25,7 @@ pub type World {
   pub readonly flocks: List<Flock>,
   pub readonly ledger: Ledger,
   pub readonly survey: Survey,
+  pub readonly logbook: Logbook,
   rng: random.Rng,
 }
   // The ledger accounts for every bird in the flocks, on every day.
@@ -68,6 +70,7 @@ fn live_year_zero(seed: u32, attempt: Size) -> World {
     reserves: Reserves(),
     ledger: Ledger(flocks.sum(flock => flock.birds)),
     survey: Survey(),
+    logbook: Logbook(),
     flocks,
     rng,
   }
@@ -123,7 +126,9 @@ pub fn World.live_day(edit self) {
 
   @wind.pass_day()
   for stop in Stop.all {
-    @shoals[Int(stop)].pass_day(bloom_growth(@atlas, stop, @date), @reserves.covers(stop))
+    is_protected = @reserves.covers(stop)
+    @shoals[Int(stop)].pass_day(bloom_growth(@atlas, stop, @date), is_protected)
+    if is_protected { @logbook.record_reserve(stop) }
   }
 
   catches = per_stop(stop => @shoals[Int(stop)].catch_rate())
@@ -143,8 +148,10 @@ pub fn World.live_day(edit self) {
     spec flocks = @flocks
     spec shoals = @shoals
     if @flocks[at].birds > 0 {
+      began = @flocks[at].activity
       report = @flocks[at].live_day(around, edit @shoals, edit @rng)
       @ledger.record(report.chicks, report.losses)
+      @logbook.record_losses(began, @flocks[at].activity, report.losses)
     }
 
     prove every stop: Stop {
@@ -159,5 +166,8 @@ pub fn World.live_day(edit self) {
   @survey.observe(@atlas, @date, @flocks, catches)
   @date = @date.next()
   @reserves.end_day(@date.day == 0)
-  if @date.day == 0 { @ledger.close_year(@flocks.sum(flock => flock.birds)) }
+  if @date.day == 0 {
+    @ledger.close_year(@flocks.sum(flock => flock.birds))
+    @logbook.close_year(@survey.landings)
+  }
 }

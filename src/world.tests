@@ -7,7 +7,7 @@ fn with_flocks(sizes: [Size; flock_count], luck: u32) -> World {
   var rng = random.new(luck)
   flocks = sizes.map(birds => Flock(birds, 0, edit rng))
   var ledger = world.ledger
-  ledger.record(sizes.sum(), Losses { starved: world.birds() })
+  ledger.record(sizes.sum(), Losses { aged: world.birds() })
   World { ..world, flocks, ledger, rng }
 }
 
