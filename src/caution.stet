@@ -10,6 +10,8 @@ table caution(stop: Stop) -> Str? {
   _                  => none
 }
 
+pub fn applies(stop: Stop) -> Bool { caution(stop) is not none }
+
 // Takes one row from `top`, or two of a narrow frame. It moves up if it would run off the bottom,
 // where a chart has a blank row or its legend.
 pub fn draw(edit frame: Frame, top: Int, stop: Stop) {
