@@ -18,7 +18,7 @@ It needs a terminal of at least 80 by 24, and uses more room if there is any. In
 | Space | Run or pause |
 | + - | Change the pace |
 | n | Skip to New Year |
-| ← →, Tab, or 1 to 5 | Turn the page |
+| ← →, Tab, or 1 to 6 | Turn the page |
 | ? | Help |
 | v | Bring back the latest verdict |
 | r | At the verdict, try the same globe again |
@@ -31,10 +31,11 @@ It needs a terminal of at least 80 by 24, and uses more room if there is any. In
 | 3 Trend | One stop's bloom and arrivals, year by year |
 | 4 Flocks | Each flock's fat, what it's doing and why, and the stops that it remembers |
 | 5 Census | Each year's count, and the chicks and losses of as many recent years as fit |
+| 6 Report | One finished year at every stop: the birds that landed, came late (10 or more days after the peak), went hungry, starved, and were lost at sea after leaving it. ◆ is a reserve now, ● was one in that year, and ★ marks three stops to consider |
 
 A flock can cross two or three bands of stops on a full load of fat, so reserves do most when they're spread along the route, at stops that many birds use.
 
-Four stops tend to waste a reserve, and pages 1 to 3 show a caution when you choose one. A reserve at Bramble Bank can draw southbound flocks into a headwind, one at Lantern Rock can do that to northbound flocks, and one at a summer home seldom helps. These are the terns that were left on average, on globes 1 to 60, with a single reserve kept for the whole term:
+Four stops tend to waste a reserve, and pages 1 to 3 and 6 show a caution when you choose one. A reserve at Bramble Bank can draw southbound flocks into a headwind, one at Lantern Rock can do that to northbound flocks, and one at a summer home seldom helps. These are the terns that were left on average, on globes 1 to 60, with a single reserve kept for the whole term:
 
 | Reserve | Terns left |
 |-|-|

@@ -20,6 +20,7 @@ pub table Page | title: Str | subject: Subject {
   trend        | "Trend"    | :stop
   flocks       | "Flocks"   | :flock
   census       | "Census"   | :year
+  report       | "Report"   | :stop
 }
 
 // The counts of terns on the day that a verdict was given.
@@ -73,9 +74,11 @@ pub fn App.move_selection(edit self, steps: Int) {
   }
 }
 
+pub fn App.report_year(self) -> Size { @world.date.year - 1 }
+
 pub fn App.toggle_reserve(edit self) {
   if @page.subject is not :stop {
-    @notice = "Choose a stop on page 1, 2 or 3 to protect it."
+    @notice = "Choose a stop on page 1, 2, 3 or 6 to protect it."
     return
   }
 

@@ -31,7 +31,7 @@ pub fn help() -> List<List<Run>> {
       ("+ -", "change the pace"),
       ("n", "skip to New Year"),
     ]),
-    ink.key_hints([("←→ 1-5", "turn the page"), ("?", "this card"), ("q", "quit")]),
+    ink.key_hints([("←→ 1-6", "turn the page"), ("?", "this card"), ("q", "quit")]),
   ]
 }
 

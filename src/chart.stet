@@ -162,6 +162,15 @@ fn lateness(
 
 // Up to three lines on one stop: its protection, and its latest passage each way.
 pub fn describe(world: World, stop: Stop) -> List<List<Run>> {
+  var lines: List<List<Run>> = [describe_protection(world, stop)]
+  for heading in Heading.all {
+    if heading.calls_at(stop) { lines.push(describe_passage(world, stop, heading)) }
+  }
+
+  lines
+}
+
+pub fn describe_protection(world: World, stop: Stop) -> List<Run> {
   protection = match world.reserves.standing(stop) {
     none => "open to the fleets"
     some(:new) => "a new reserve"
@@ -172,20 +181,13 @@ pub fn describe(world: World, stop: Stop) -> List<List<Run>> {
   year = world.date.year
   shift =
     world.atlas.peak_tenths(stop, :north, year) - world.atlas.peak_tenths(stop, :north, year + 1)
-  var lines: List<List<Run>> = [
-    [
-      ink.run(stop.title, if world.reserves.covers(stop) { ink.gold } else { ink.white }),
-      ink.run(
-        ": {protection}. Next year it blooms {shift / 10}.{shift % 10} days earlier.",
-        ink.gray,
-      ),
-    ],
+  [
+    ink.run(stop.title, if world.reserves.covers(stop) { ink.gold } else { ink.white }),
+    ink.run(
+      ": {protection}. Next year it blooms {shift / 10}.{shift % 10} days earlier.",
+      ink.gray,
+    ),
   ]
-  for heading in Heading.all {
-    if heading.calls_at(stop) { lines.push(describe_passage(world, stop, heading)) }
-  }
-
-  lines
 }
 
 fn describe_passage(world: World, stop: Stop, heading: Heading) -> List<Run> {

@@ -9,6 +9,7 @@ import ./chart
 import ./globe
 import ./ink
 import ./register
+import ./report
 import ./reserves { max_reserves }
 import ./roster
 import ./trend
@@ -85,7 +86,10 @@ fn draw(edit frame: Frame, app: App) {
   for row in 0..frame.rows { ink.fill_row(edit frame, row, ink.night) }
   draw_header(edit frame, app)
   draw_tabs(edit frame, app)
-  var page = ink.blank(frame.columns, frame.rows - header_rows - footer_rows)
+
+  // The report has its own lines on the chosen stop, so it takes all of the footer but the keys.
+  rows_below = if app.page is :report { 1 } else { footer_rows }
+  var page = ink.blank(frame.columns, frame.rows - header_rows - rows_below)
   match app.page {
     :globe => draw_globe_and_chart(edit page, app)
     :chart => draw_chart(edit page, app)
@@ -95,11 +99,13 @@ fn draw(edit frame: Frame, app: App) {
     }
     :flocks => roster.draw(edit page, app.world, app.flock)
     :census => register.draw(edit page, app.world.ledger, app.unprotected.ledger)
+    :report => report.draw(edit page, app.world, app.report_year(), app.stop)
   }
 
   frame.put_frame(0, header_rows, page)
 
   lines = match app.page.subject {
+    :stop if app.page is :report => []
     :stop => chart.describe(app.world, app.stop)
     :flock => roster.describe(app.world, app.flock)
     :year => register.describe(app.world.ledger, app.world.birds(), app.unprotected.birds())
@@ -148,7 +154,11 @@ fn draw_tabs(edit frame: Frame, app: App) {
 
   frame.put_row(0, 1, tabs)
 
-  label = "globe no. {app.world.atlas.seed}"
+  // With a space on each side, the shortest label just fits at 80 columns if it has ten digits.
+  room = frame.columns - tabs.sum(tab => tab.text.size) - 2
+  number = "{app.world.atlas.seed}"
+  prefix = ["globe no. ", "globe "].first_where(words => words.size + number.size <= room) else "#"
+  label = prefix + number
   frame.put(frame.columns - label.size - 1, 1, label, ink.style(ink.slate))
 }
 

@@ -4,14 +4,14 @@ import ./atlas { Stop }
 import ./calendar { Date, term_years, year_days }
 import ./world { World, with_one_tern }
 
-type Player { app: App, session: ui.Session }
+pub type Player { pub app: App, pub session: ui.Session }
 
 fn Player.new(size: (Int, Int) = (80, 24)) -> Player {
   Player { app: App { ..App(1), card: none }, session: ui.Session.new(size) }
 }
 
 // A player who has protected these stops on the first day, and is back at Aurora Cape.
-fn Player.on_globe(seed: u32, protected: [Stop] = []) -> Player {
+pub fn Player.on_globe(seed: u32, protected: [Stop] = []) -> Player {
   var player = Player { app: App(seed), session: ui.Session.new((80, 24)) }
   _ = player.press("\r")
   for stop in protected {
@@ -22,13 +22,13 @@ fn Player.on_globe(seed: u32, protected: [Stop] = []) -> Player {
 }
 
 // Types these keys, and returns the text on the screen.
-fn Player.press(edit self, keys: Str) -> Text {
+pub fn Player.press(edit self, keys: Str) -> Text {
   @session.send_keys(keys)
   @session.render((edit provider) => with ui.View = edit provider { show(edit @app) }).text()
 }
 
 // Lets the timer beat so many times, and returns the text on the screen.
-fn Player.wait(edit self, beats: Int) -> Text {
+pub fn Player.wait(edit self, beats: Int) -> Text {
   for _ in 0..beats {
     @session.advance(@app.pace.beat)
     _ = @press("")
@@ -83,7 +83,7 @@ test "Enter protects a stop, and says why when it can't" {
 test "on each page of stops, Enter protects the chosen stop and no other" {
   stop = each(Stop.all)
   var player = Player()
-  expect player.press(each("1", "2", "3") + "j".repeat(Int(stop)) + "\r")
+  expect player.press(each("1", "2", "3", "6") + "j".repeat(Int(stop)) + "\r")
     .contains("{stop.title}: a new reserve")
   expect Stop.all.filter(other => player.app.world.reserves.covers(other)) == [stop]
 }
@@ -123,6 +123,25 @@ test "the digits, Tab and the arrows turn the pages" {
   expect player.press("2").contains("[2 Chart]") and player.sees("Jan Feb Mar")
   expect player.press("\x1b[D").contains("[1 Globe]")
   expect player.press("\t").contains("[2 Chart]")
+  expect player.press("5\t").contains("[6 Report]") and player.press("\t").contains("[1 Globe]")
+  expect player.press("\x1b[D").contains("[6 Report]")
+}
+
+test "the row of pages has every page, the v key and every digit of the globe's number" {
+  digits = each(1..=10)
+  seed = "4294967295".first_bytes(digits)
+  var player = Player.on_globe(u32(seed.to_int() else panic("it's a number")))
+  pages = "1 Globe 2 Chart 3 Trend 4 Flocks 5 Census [6 Report]"
+  expect player.press("6").lines()[1].words().list().join(" ") == "{pages} globe no. {seed}"
+
+  label = match digits {
+    1 => "globe no. {seed}"
+    2..=5 => "globe {seed}"
+    else => "#{seed}"
+  }
+
+  row = player.press("n".repeat(25) + "\r6").lines()[1]
+  expect row.words().list().join(" ") == "{pages} v verdict {label}"
 }
 
 test "birds that catch the end of a bloom, and then go hungry, are drawn as hungry" {
@@ -273,7 +292,7 @@ test "before any verdict, v does nothing and isn't named" {
 test "no days pass under a verdict that's brought back, and the game goes on after it" {
   var player = Player.on_globe(4294967295)
   _ = player.press("n".repeat(25) + "\r ")
-  expect player.wait(5).contains("6 Jan") and player.sees("v verdict  globe no. 4294967295")
+  expect player.wait(5).contains("6 Jan") and player.sees("v verdict #4294967295")
   _ = player.press("v ")
   expect player.wait(5).contains("Year 26   6 Jan") and player.sees("paused")
   _ = player.press("\r")
@@ -374,7 +393,7 @@ test "any keys at any size leave a whole screen, and three reserves at most" (
     session: ui.Session.new((80 + Int(wider), 24 + Int(taller) / 2)),
   }
 
-  keys = ["\r", "p", "j", "j", "k", " ", "+", "n", "\t", "?", "r", "v", "3", "5"]
+  keys = ["\r", "p", "j", "j", "k", " ", "+", "n", "\t", "?", "r", "v", "3", "5", "6"]
   for choice in choices {
     _ = player.press(keys[choice % keys.size])
     expect player.wait(1).contains("{player.app.world.birds().with_commas()} terns")
@@ -401,6 +420,7 @@ const keys_but_quit: [Str] = [
   "v",
   "1",
   "4",
+  "6",
 ]
 
 fn key_for(choice: u8) -> Str { keys_but_quit[choice % keys_but_quit.size] }
@@ -549,7 +569,8 @@ fn caution_on(screen: Str) -> (Text, Int, Int)? {
   rows = screen.lines()
   top = try rows.find_where(row => row.contains("A reserve "))
   left = rows[top].cut_text("A reserve ").0.char_count()
-  parts = rows[top..rows.size - footer_rows].map(row => columns_from(row, left))
+  end = rows.find_where(row => row.contains("Next year it blooms")) else panic("no stop is chosen")
+  parts = rows[top..end].map(row => columns_from(row, left))
   (parts.filter(part => not part.is_empty()).join(" "), left, top)
 }
 
@@ -557,16 +578,19 @@ fn columns_from(row: Str, left: Int) -> Text {
   row.pad_end(left).char_list()[left..].map(char => "{char}").join("")
 }
 
-test "on pages 1 to 3, four stops show a whole caution, protected or not, and no other stop does" {
+test "on pages 1 to 3 and 6, four stops show a whole caution, protected or not, and no other stop does" {
   var player = Player.on_globe(each(1, 21))
-  _ = player.press(each("1", "2", "3"))
+  _ = player.press(each("1", "2", "3", "6"))
   for stop in Stop.all {
     expected = cautions.first_where(((cautioned, _)) => cautioned == stop)?.1
     for standing in ["a new reserve", "open to the fleets"] {
       screen = player.press("\r")
       expect caution_on(screen)?.0 == expected.map(text => "{text}")
       expect screen.contains("{stop.title}: {standing}. Next year it blooms")
-      expect screen.count(" Peak ") == if stop.is_home() { 1 } else { 2 }
+      if player.app.page is not :report {
+        expect screen.count(" Peak ") == if stop.is_home() { 1 } else { 2 }
+      }
+
       expect screen.lines()[23].ends_with("? help  q quit")
     }
 

@@ -1,0 +1,89 @@
+import ./view { Player }
+
+// The line of a screen that has this stop's row of the table.
+fn row_of(screen: Str, stop: Stop) -> Str {
+  screen.lines().first_where(line => line.contains(stop.title)) else panic("every stop has a row")
+}
+
+fn numbers_in(line: Str) -> List<Int> {
+  line.words().filter_map(word => word.replace(",", "").to_int())
+}
+
+fn figures_at(screen: Str, stop: Stop) -> List<Int> { numbers_in(row_of(screen, stop)) }
+
+fn totals_on(screen: Str) -> List<Int> {
+  numbers_in(screen.lines().first_where(line => line.contains("Total")) else panic("it has none"))
+}
+
+fn marked(screen: Str, glyph: Str) -> List<Stop> {
+  Stop.all.filter(stop => row_of(screen, stop).contains(glyph))
+}
+
+test "the game opens with a report on year 0" {
+  var player = Player.on_globe(21)
+  screen = player.press("6")
+  expect screen.lines()[2].words().list().join(" ")
+    == "Report on year 0 Landed Late Hungry Starved At sea"
+  for at, stop in Stop.all { expect screen.lines()[3 + at].contains(stop.title) }
+  expect totals_on(screen) == [35_892, 762, 1031, 17, 0]
+  expect marked(screen, "★") == [:ember, :fathom, :halcyon]
+  expect figures_at(screen, :fathom)[1] == 381 and figures_at(screen, :halcyon)[1] == 381
+  expect figures_at(screen, :ember)[..2] == [3248, 0]
+  expect marked(screen, "›") == [:aurora]
+  expect screen.contains("A reserve at a summer home seldom helps.")
+}
+
+test "n stays on the report, which shows the year that has just finished" {
+  var player = Player.on_globe(21)
+  screen = player.press("6" + "n".repeat(19))
+  expect screen.contains("Report on year 19 ")
+  expect totals_on(screen) == [23_035, 13_262, 10_908, 681, 311]
+  expect figures_at(screen, :halcyon) == [3494, 1413, 1413, 502, 51]
+  expect figures_at(screen, :mist) == [536, 536, 529, 0, 0]
+  expect marked(screen, "★") == [:fathom, :halcyon, :jade]
+  expect figures_at(screen, :lantern)[1] == 2790
+}
+
+test "a year with no terns has only zeros, and no star" {
+  var player = Player.on_globe(37)
+  expect player.press("n".repeat(25)).contains("Year 26   1 Jan")
+  expect player.press("\rn").contains("The last tern has gone")
+  expect player.press("\r6n").contains("Report on year 26 ")
+  expect totals_on(player.press(""))[3..] == [3, 1]
+
+  screen = player.press("n")
+  expect screen.contains("Year 28   1 Jan") and screen.contains("Report on year 27 ")
+  expect Stop.all.all(stop => figures_at(screen, stop) == [0, 0, 0, 0, 0])
+  expect totals_on(screen) == [0, 0, 0, 0, 0] and marked(screen, "★") == []
+}
+
+test "the report marks that year's reserves apart from today's, and shares the chosen stop" {
+  var player = Player.on_globe(2, [:drift, :halcyon, :kelp])
+  expect player.press("njjj6").contains("Drift Sound: a reserve, free to move")
+  screen = player.press("\rjj\r")
+  expect marked(screen, "●") == [:drift, :halcyon, :kelp]
+  expect marked(screen, "◆") == [:fathom, :halcyon, :kelp]
+  expect player.press("jp").contains("All three reserves are in use")
+  expect player.press("k1").contains("Fathom Reef: a new reserve")
+}
+
+test "at any size the whole report shows, whichever stop is chosen, and a caution covers none of it" {
+  var player = Player.on_globe(21)
+  plain = player.press("6" + "n".repeat(19))
+  player.session.resize(each((80, 24), (81, 25), (160, 46)))
+  for chosen in Stop.all {
+    screen = player.press("")
+    expect Stop.all.all(stop => figures_at(screen, stop) == figures_at(plain, stop))
+    expect totals_on(screen) == totals_on(plain) and marked(screen, "›") == [chosen]
+    for words in [
+      "Report on year 19",
+      "◆ reserve now  ● reserve that year  ★ most late birds, cautioned stops aside",
+      "Late: landed 10 or more days after the peak",
+      "{chosen.title}: open to the fleets. Next year it blooms",
+    ] {
+      expect screen.contains(words)
+    }
+
+    _ = player.press("j")
+  }
+}
