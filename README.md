@@ -19,6 +19,7 @@ It needs a terminal of at least 80 by 24, and uses more room if there is any. In
 | + - | Change the pace |
 | n | Skip to New Year |
 | ← →, Tab, or 1 to 6 | Turn the page |
+| [ ] | On page 6, go back or forward a year |
 | ? | Help |
 | v | Bring back the latest verdict |
 | r | At the verdict, try the same globe again |

@@ -47,6 +47,8 @@ pub data App {
   page: Page = :globe,
   stop: Stop = :aurora,
   flock: Size = 0,
+  // How many years before the latest finished one the report is on.
+  years_back: Size = 0,
   pace: Pace = :steady,
   is_running: Bool = false,
   // Why the last key did nothing, or empty. It lasts until the next key, New Year or the verdict.
@@ -74,7 +76,11 @@ pub fn App.move_selection(edit self, steps: Int) {
   }
 }
 
-pub fn App.report_year(self) -> Size { @world.date.year - 1 }
+pub fn App.report_year(self) -> Size { @world.date.year - 1 - @years_back }
+
+pub fn App.change_report_year(edit self, steps: Int) {
+  if @page is :report and 0 <= @report_year() + steps < @world.date.year { @years_back -= steps }
+}
 
 pub fn App.toggle_reserve(edit self) {
   if @page.subject is not :stop {
@@ -99,7 +105,10 @@ fn App.live_day(edit self) {
   had_terns = @world.birds() > 0
   @world.live_day()
   @unprotected.live_day()
-  if @world.date.day == 0 { @notice.clear() }
+  if @world.date.day == 0 {
+    @notice.clear()
+    @years_back = 0
+  }
 
   ends_term = @world.date == Date { year: term_years + 1, day: 0 }
   if had_terns and (ends_term or @world.birds() == 0) {

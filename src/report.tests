@@ -31,6 +31,7 @@ test "the game opens with a report on year 0" {
   expect figures_at(screen, :ember)[..2] == [3248, 0]
   expect marked(screen, "›") == [:aurora]
   expect screen.contains("A reserve at a summer home seldom helps.")
+  expect player.press("[") == screen and player.press("]") == screen
 }
 
 test "n stays on the report, which shows the year that has just finished" {
@@ -79,11 +80,71 @@ test "at any size the whole report shows, whichever stop is chosen, and a cautio
       "Report on year 19",
       "◆ reserve now  ● reserve that year  ★ most late birds, cautioned stops aside",
       "Late: landed 10 or more days after the peak",
+      "[ year before  ] year after",
       "{chosen.title}: open to the fleets. Next year it blooms",
     ] {
       expect screen.contains(words)
     }
 
     _ = player.press("j")
+  }
+}
+
+test "[ and ] go back and forward a year without wrapping, and New Year brings the latest" {
+  var player = Player.on_globe(21)
+  latest = player.press("6" + "n".repeat(19))
+  expect player.press("]") == latest
+
+  year_18 = player.press("[")
+  expect year_18.contains("Report on year 18 ") and marked(year_18, "★") == [:ember, :indigo, :kelp]
+  expect figures_at(year_18, :nether) == [2907, 466, 21, 37, 519]
+  year_3 = player.press("[".repeat(15))
+  expect year_3.contains("Report on year 3 ") and figures_at(year_3, :ember)[..2] == [4014, 333]
+  expect player.press("[".repeat(9)).contains("Report on year 0 ")
+  expect player.press("]]]") == year_3
+  expect player.press(each("n", "2n6")).contains("Report on year 20 ")
+}
+
+test "[ and ] do nothing on another page or under a card, and the report keeps its year" {
+  var player = Player.on_globe(21)
+  report = player.press("6nnn[")
+  other = player.press(each("1", "2", "3", "4", "5", "?"))
+  expect player.press(each("[", "]")) == other
+  expect player.press(if player.app.card is none { "6" } else { "?" }) == report
+}
+
+test "the year of a verdict has its report, later years follow, and r leaves only year 0" {
+  var player = Player.on_globe(21)
+  first = player.press("6")
+  _ = player.press("n".repeat(24) + "[[n\r")
+  expect player.press("6").contains("Report on year 25 ")
+  expect totals_on(player.press("")) == [3501, 3015, 2551, 79, 51]
+  expect player.press("n").contains("Report on year 26 ")
+  expect player.press("[vr6") == first and player.press("[") == first and player.press("]") == first
+}
+
+// All that the table says of its own year.
+fn record_on(screen: Str) -> (List<List<Int>>, List<Int>, List<Stop>, List<Stop>) {
+  figures = Stop.all.map(stop => figures_at(screen, stop))
+  (figures, totals_on(screen), marked(screen, "★"), marked(screen, "●"))
+}
+
+test "however reserves are moved later, a finished year's report reads as it did at New Year" (
+  seed: u32,
+  moves: [Stop; 12],
+) {
+  set_time_limit(120s)
+  var player = Player.on_globe(seed), records = List<Text>()
+  records.push(player.press("6"))
+  for stop in moves {
+    player.app.stop = stop
+    _ = player.press("p ")
+    _ = player.wait(3)
+    records.push(player.press("n"))
+  }
+
+  for first_seen in reverse records {
+    expect record_on(player.press("")) == record_on(first_seen)
+    _ = player.press("[")
   }
 }

@@ -67,6 +67,8 @@ fn handle_keys(edit app: App) {
     if is_typed(Char(u8('1' + at))) { app.page = page }
   }
 
+  if is_typed('[') { app.change_report_year(-1) }
+  if is_typed(']') { app.change_report_year(1) }
   if ui.is_pressed(:enter) or is_typed('p') { app.toggle_reserve() }
   if is_typed(' ') { app.is_running = not app.is_running }
   if is_typed('+') or is_typed('=') { app.change_pace(1) }

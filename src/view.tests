@@ -393,7 +393,7 @@ test "any keys at any size leave a whole screen, and three reserves at most" (
     session: ui.Session.new((80 + Int(wider), 24 + Int(taller) / 2)),
   }
 
-  keys = ["\r", "p", "j", "j", "k", " ", "+", "n", "\t", "?", "r", "v", "3", "5", "6"]
+  keys = ["\r", "p", "j", "j", "k", " ", "+", "n", "\t", "?", "r", "v", "3", "5", "6", "[", "]"]
   for choice in choices {
     _ = player.press(keys[choice % keys.size])
     expect player.wait(1).contains("{player.app.world.birds().with_commas()} terns")
@@ -421,6 +421,8 @@ const keys_but_quit: [Str] = [
   "1",
   "4",
   "6",
+  "[",
+  "]",
 ]
 
 fn key_for(choice: u8) -> Str { keys_but_quit[choice % keys_but_quit.size] }
