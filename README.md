@@ -32,7 +32,7 @@ It needs a terminal of at least 80 by 24, and uses more room if there is any. In
 | 3 Trend | One stop's bloom and arrivals, year by year |
 | 4 Flocks | Each flock's fat, what it's doing and why, and the stops that it remembers |
 | 5 Census | Each year's count, and the chicks and losses of as many recent years as fit |
-| 6 Report | One finished year at every stop: the birds that landed, came late (10 or more days after the peak), went hungry, starved, and were lost at sea after leaving it. ◆ is a reserve now, ● was one in that year, and ★ marks three stops to consider |
+| 6 Report | One finished year at every stop: the birds that landed, came late (10 or more days after the peak), went hungry, starved, and were lost at sea after leaving it. ◆ is a reserve now, ● was one in that year, and ★ marks three stops to consider. Below it are the chosen stop's crossings that lost birds |
 
 A flock can cross two or three bands of stops on a full load of fat, so reserves do most when they're spread along the route, at stops that many birds use.
 

@@ -20,6 +20,16 @@ pub data Entry {
 
 pub fn Entry.at_sea(self) -> Int { @lost_bound_for.sum() }
 
+pub data Crossing { to: Stop, lost: Size }
+
+// The crossings from this stop that lost birds, worst first, with ties in the stops' order.
+pub fn Entry.crossings(self) -> List<Crossing> {
+  Stop.all
+    .map(to => Crossing { to, lost: @lost_bound_for[Int(to)] })
+    .filter(crossing => crossing.lost > 0)
+    .sorted_by(crossing => (-crossing.lost, Int(crossing.to)))
+}
+
 pub data Report { entries: [Entry; stop_count] = [Entry {}; stop_count] }
 
 pub fn Report.entry(self, stop: Stop) -> read Entry { @entries[Int(stop)] }

@@ -4,7 +4,7 @@ import ./atlas { Stop, stop_count }
 import ./caution
 import ./chart
 import ./ink
-import ./logbook { Entry, Report, late_days }
+import ./logbook { Crossing, Entry, Report, late_days }
 import ./stars
 import ./world { World }
 
@@ -43,6 +43,11 @@ pub fn draw(edit frame: Frame, world: World, year: Size, selected: Stop) {
   draw_legend(edit frame, below)
   caution.draw(edit frame, below + 2, selected)
   frame.put_row(1, below + 3, chart.describe_protection(world, selected))
+
+  crossings = world.logbook.reports[year].entry(selected).crossings()
+  for at, runs in fit_crossings(crossings, frame.columns - 2, frame.rows - below - 4) {
+    frame.put_row(1, below + 4 + at, runs)
+  }
 }
 
 fn draw_table(edit frame: Frame, top: Int, world: World, year: Size, selected: Stop) {
@@ -110,4 +115,26 @@ fn draw_legend(edit frame: Frame, top: Int) {
     ink.run("]", ink.gold),
     ink.run(" year after", ink.gray),
   ])
+}
+
+// Names as many of the crossings as fit in so many columns and rows. There's always room for one.
+fn fit_crossings(crossings: [Crossing], columns: Size, rows: Size) -> List<List<Run>> {
+  if crossings.is_empty() {
+    return [[ink.run("No crossing from here lost a bird.", ink.gray)]]
+  }
+
+  var named = crossings.size
+  loop {
+    lines = tui.wrap([ink.run(list_crossings(crossings, named), ink.gray)], columns)
+    if lines.size <= rows or named == 1 { return lines }
+    named -= 1
+  }
+}
+
+fn list_crossings(crossings: [Crossing], named: Size) -> Text {
+  var items =
+    crossings[..named].map(crossing => "{crossing.to.title} {crossing.lost.with_commas()}")
+  rest = crossings[named..].sum(crossing => crossing.lost)
+  if rest > 0 { items.push("others {rest.with_commas()}") }
+  "Lost at sea, bound for: {items.join(", ")}"
 }

@@ -1,3 +1,4 @@
+import arrays
 import ./view { Player }
 
 // The line of a screen that has this stop's row of the table.
@@ -19,6 +20,13 @@ fn marked(screen: Str, glyph: Str) -> List<Stop> {
   Stop.all.filter(stop => row_of(screen, stop).contains(glyph))
 }
 
+// What's between the chosen stop's line and the keys.
+fn crossings_on(screen: Str) -> Text {
+  lines = screen.lines()
+  above = lines.find_where(line => line.contains("Next year it blooms")) else panic("it has none")
+  lines[above + 1..lines.size - 1].join(" ").words().list().join(" ")
+}
+
 test "the game opens with a report on year 0" {
   var player = Player.on_globe(21)
   screen = player.press("6")
@@ -31,6 +39,7 @@ test "the game opens with a report on year 0" {
   expect figures_at(screen, :ember)[..2] == [3248, 0]
   expect marked(screen, "›") == [:aurora]
   expect screen.contains("A reserve at a summer home seldom helps.")
+  expect crossings_on(screen) == "No crossing from here lost a bird."
   expect player.press("[") == screen and player.press("]") == screen
 }
 
@@ -43,6 +52,8 @@ test "n stays on the report, which shows the year that has just finished" {
   expect figures_at(screen, :mist) == [536, 536, 529, 0, 0]
   expect marked(screen, "★") == [:fathom, :halcyon, :jade]
   expect figures_at(screen, :lantern)[1] == 2790
+  expect crossings_on(player.press("j".repeat(Int(Stop.glass))))
+    == "Lost at sea, bound for: Ember Shoal 3, Indigo Bight 1"
 }
 
 test "a year with no terns has only zeros, and no star" {
@@ -98,6 +109,8 @@ test "[ and ] go back and forward a year without wrapping, and New Year brings t
   year_18 = player.press("[")
   expect year_18.contains("Report on year 18 ") and marked(year_18, "★") == [:ember, :indigo, :kelp]
   expect figures_at(year_18, :nether) == [2907, 466, 21, 37, 519]
+  expect crossings_on(player.press("k"))
+    == "Lost at sea, bound for: Halcyon Deep 518, Lantern Rock 1"
   year_3 = player.press("[".repeat(15))
   expect year_3.contains("Report on year 3 ") and figures_at(year_3, :ember)[..2] == [4014, 333]
   expect player.press("[".repeat(9)).contains("Report on year 0 ")
@@ -145,6 +158,49 @@ test "however reserves are moved later, a finished year's report reads as it did
 
   for first_seen in reverse records {
     expect record_on(player.press("")) == record_on(first_seen)
+    _ = player.press("[")
+  }
+}
+
+fn lines_for(lost_bound_for: [Size; stop_count], columns: Size, rows: Size) -> List<Text> {
+  lines = fit_crossings(Entry { lost_bound_for }.crossings(), columns, rows)
+  lines.map(runs => "{runs.map(run => run.text).join("").trim()}")
+}
+
+test "crossings go worst first with ties in order, and those that don't fit are summed" {
+  lost: [Size; stop_count] = [0, 7, 0, 1200, 0, 7, 0, 0, 2, 0, 0, 0, 7, 0]
+  start = "Lost at sea, bound for: Drift Sound 1,200, Bramble Bank 7,"
+  expect lines_for(lost, 78, 1) == ["{start} others 16"]
+  expect lines_for(lost, 84, 1) == ["{start} Fathom Reef 7, others 9"]
+  expect lines_for(lost, 78, 2).join(" ") == "{start} Fathom Reef 7, Mist Haven 7, Indigo Bight 2"
+}
+
+test "whatever was lost, the crossings fit their room, and their numbers add up to At sea" (
+  sizes: [u16; stop_count],
+  wider: u8,
+) {
+  lost: [Size; stop_count] = arrays.map(sizes, size => Size(size))
+  (columns, rows) = (78 + Int(wider) / 2, each(1, 2))
+  lines = lines_for(lost, columns, rows)
+  expect lines.size <= rows and lines.all(line => line.size <= columns)
+  expect numbers_in(lines.join(" ")).sum() == lost.sum()
+}
+
+test "on the screen, the totals are the census's, and each stop's crossings add up to its At sea" (
+  seed: u32,
+) {
+  set_time_limit(120s)
+  var player = Player.on_globe(seed)
+  _ = player.press("n".repeat(25) + "\r6")
+  censuses = copy player.app.world.ledger.years.last_items(6)
+  for census in reverse censuses {
+    expect totals_on(player.press(""))[3..] == [census.losses.starved, census.losses.exhausted]
+    for stop in Stop.all {
+      screen = player.press("")
+      expect numbers_in(crossings_on(screen)).sum() == figures_at(screen, stop)[4]
+      _ = player.press("j")
+    }
+
     _ = player.press("[")
   }
 }
