@@ -15,7 +15,7 @@ It needs a terminal of at least 80 by 24, and uses more room if there is any. In
 |-|-|
 | ↑ ↓, or k j | Choose a stop, or a flock on page 4 |
 | Enter, or p | Protect the stop, or lift its reserve |
-| Space | Run or pause |
+| Space | Run or pause. A running game pauses on the report at each New Year, and Space then goes back to your page, unless you've turned to another |
 | + - | Change the pace |
 | n | Skip to New Year |
 | ← →, Tab, or 1 to 6 | Turn the page |

@@ -45,6 +45,8 @@ pub data App {
   card: Card? = :help,
   latest_verdict: Verdict? = none,
   page: Page = :globe,
+  // The page that New Year turned away from, until the game runs on or the page is turned again.
+  interrupted_page: Page? = none,
   stop: Stop = :aurora,
   flock: Size = 0,
   // How many years before the latest finished one the report is on.
@@ -64,8 +66,13 @@ pub fn App.change_pace(edit self, steps: Int) {
   if Pace.all.get(Int(@pace) + steps) is some(pace) { @pace = pace }
 }
 
+pub fn App.turn_to(edit self, page: Page) {
+  if page != @page { @interrupted_page = none }
+  @page = page
+}
+
 pub fn App.turn_page(edit self, steps: Int) {
-  @page = Page.all[(Int(@page) + steps).floor_mod(Page.all.size)]
+  @turn_to(Page.all[(Int(@page) + steps).floor_mod(Page.all.size)])
 }
 
 pub fn App.move_selection(edit self, steps: Int) {
@@ -114,7 +121,7 @@ fn App.live_day(edit self) {
   if had_terns and (ends_term or @world.birds() == 0) {
     @latest_verdict = Verdict(@world, @unprotected)
     @show_verdict()
-    @page = :census
+    @turn_to(:census)
     @is_running = false
     @notice.clear()
   }
@@ -122,9 +129,21 @@ fn App.live_day(edit self) {
 
 pub fn App.is_playing(self) -> Bool { @is_running and @card is none }
 
+pub fn App.run_or_pause(edit self) {
+  @is_running = not @is_running
+  if @interrupted_page.take() is some(page) { @page = page }
+}
+
+// Pauses on the report at New Year, unless a verdict has stopped the game.
 pub fn App.beat(edit self) {
   for _ in 0..@pace.days {
-    if @is_playing() { @live_day() }
+    if not @is_playing() { return }
+    @live_day()
+    if @is_playing() and @world.date.day == 0 {
+      @is_running = false
+      @interrupted_page = @page
+      @page = :report
+    }
   }
 }
 

@@ -79,6 +79,24 @@ test "the report marks that year's reserves apart from today's, and shares the c
   expect player.press("k1").contains("Fathom Reef: a new reserve")
 }
 
+test "a warden who runs the game can move reserves at each report, and run on" {
+  var player = Player.on_globe(2, [:drift, :halcyon, :kelp])
+  _ = player.press("++ ")
+  first = player.wait(70)
+  expect first.contains("Year 2   1 Jan   3,987 terns") and first.contains("paused")
+  expect first.contains("Report on year 1 ") and marked(first, "●") == [:drift, :halcyon, :kelp]
+  expect marked(first, "★") == [:fathom, :halcyon, :kelp]
+  expect figures_at(first, :fathom)[1] == 403 and figures_at(first, :halcyon)[1] == 400
+  expect figures_at(first, :kelp)[..2] == [3820, 0]
+
+  expect marked(player.press("jjj\rjj\r"), "●") == [:drift, :halcyon, :kelp]
+  expect player.press(" ").contains("[1 Globe]") and player.sees("racing")
+  second = player.wait(70)
+  expect second.contains("Year 3   1 Jan   4,290 terns") and second.contains("Report on year 2 ")
+  expect marked(second, "●") == [:fathom, :halcyon, :kelp]
+  expect figures_at(second, :fathom) == [4599, 395, 0, 9, 0]
+}
+
 test "at any size the whole report shows, whichever stop is chosen, and a caution covers none of it" {
   var player = Player.on_globe(21)
   plain = player.press("6" + "n".repeat(19))

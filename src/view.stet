@@ -64,13 +64,13 @@ fn handle_keys(edit app: App) {
   if ui.is_pressed(:left) { app.turn_page(-1) }
   if ui.is_pressed(:right) or ui.is_pressed(:tab) { app.turn_page(1) }
   for at, page in Page.all {
-    if is_typed(Char(u8('1' + at))) { app.page = page }
+    if is_typed(Char(u8('1' + at))) { app.turn_to(page) }
   }
 
   if is_typed('[') { app.change_report_year(-1) }
   if is_typed(']') { app.change_report_year(1) }
   if ui.is_pressed(:enter) or is_typed('p') { app.toggle_reserve() }
-  if is_typed(' ') { app.is_running = not app.is_running }
+  if is_typed(' ') { app.run_or_pause() }
   if is_typed('+') or is_typed('=') { app.change_pace(1) }
   if is_typed('-') { app.change_pace(-1) }
   if is_typed('n') { app.skip_to_new_year() }

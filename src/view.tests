@@ -37,7 +37,7 @@ pub fn Player.wait(edit self, beats: Int) -> Text {
   @press("")
 }
 
-fn Player.sees(edit self, text: Str) -> Bool { @press("").contains(text) }
+pub fn Player.sees(edit self, text: Str) -> Bool { @press("").contains(text) }
 
 const up = "\x1b[A"
 const down = "\x1b[B"
@@ -352,6 +352,75 @@ fn Milestone.approach(self) -> App {
   for stop in [Stop.aurora, :drift, :jade] { app.world.toggle_reserve(stop) }
   app.beat()
   app
+}
+
+// A player who has let the game run from this page into New Year, and so has the report.
+fn Player.at_new_year(page: Page) -> Player {
+  app = App { ..Milestone.new_year.approach(), page }
+  var player = Player { app, session: ui.Session.new((80, 24)) }
+  _ = player.wait(5)
+  player
+}
+
+test "at any pace and from any day, a running game pauses on 1 January and turns to the report" {
+  var player = Player()
+  _ = player.press(" ")
+  _ = player.wait(each(1..=6))
+  _ = player.press(each("-", "", "+", "++"))
+  screen = player.wait(year_days / player.app.pace.days + 5)
+  expect screen.contains("Year 2   1 Jan") and screen.contains("paused")
+  expect screen.contains("[6 Report]") and screen.contains("Report on year 1 ")
+}
+
+test "after New Year's pause, Space runs on and goes back to the page that was showing, just once" {
+  page = each(Page.all)
+  var player = Player.at_new_year(page)
+  expect player.press(each("", "jjjp", "[", "6", "+", "? ", "n")).contains("[6 Report]")
+  expect player.press(" ").contains("{page.title}]") and not player.sees("paused")
+  expect not player.wait(1).contains(" 1 Jan")
+  expect player.press("6  ").contains("[6 Report]")
+}
+
+test "once the page has been turned, even back to the report, Space leaves it where it is" {
+  (keys, tab) = each(("3", "[3 "), ("\t", "[1 "), ("36", "[6 "), ("\x1b[D\x1b[C", "[6 "))
+  var player = Player.at_new_year(:chart)
+  expect player.press(keys + " ").contains(tab) and not player.sees("paused")
+}
+
+test "a verdict turns the page too, so Space doesn't go back after it" {
+  var player = Player.at_new_year(:chart)
+  expect player.press("n".repeat(24) + "\r ").contains("[5 Census]")
+}
+
+test "n stays on its page, even if the game was running, and so does the Space after it" {
+  var player = Player()
+  expect player.press(each("3n", "3 n")).contains("[3 Trend]") and player.sees("Year 2   1 Jan")
+  expect player.press(" ").contains("[3 Trend]")
+}
+
+test "a verdict comes up over the census in place of the report, and the next New Year pauses" {
+  var player = Player.on_globe(21)
+  _ = player.press("n".repeat(24) + "++ ")
+  screen = player.wait(70)
+  expect screen.contains("[5 Census]") and screen.contains("Year 26   1 Jan")
+  expect verdict_on(screen)[1..].map(line => "{line.cut_last(' ').1 else ""}")
+    == ["3,965", "217", "217"]
+  expect player.press("\r ").contains("[5 Census]")
+  expect player.wait(70).contains("Year 27   1 Jan") and player.sees("Report on year 26 ")
+}
+
+test "whatever is pressed, a running game never slips through New Year" (choices: [u8; 12]) {
+  set_time_limit(120s)
+  var player = Player { app: Milestone.new_year.approach(), session: ui.Session.new((80, 24)) }
+  for key in choices.map(choice => key_for(choice)) {
+    _ = player.press(key)
+    year = player.app.world.date.year
+    screen = player.wait(2)
+    if player.app.world.date.year != year {
+      expect screen.contains("Year {year + 1}   1 Jan") and screen.contains("paused")
+      expect screen.contains("Report on year {year} ")
+    }
+  }
 }
 
 // What a window of 80 by 24 would show if these keys were pressed now. The game isn't changed.
