@@ -32,7 +32,9 @@ It needs a terminal of at least 80 by 24, and uses more room if there is any. In
 | 3 Trend | One stop's bloom and arrivals, year by year |
 | 4 Flocks | Each flock's fat, what it's doing and why, and the stops that it remembers |
 | 5 Census | Each year's count, and the chicks and losses of as many recent years as fit |
-| 6 Report | One finished year at every stop: the birds that landed, came late (10 or more days after the peak), went hungry, starved, and were lost at sea after leaving it. ◆ is a reserve now, ● was one in that year, and ★ marks three stops to consider. Below it are the chosen stop's crossings that lost birds |
+| 6 Report | One finished year at every stop: the birds that landed, came late (10 or more days after the peak), went hungry, starved, and were lost at sea after leaving it. ◆ is a reserve now, ● was one in that year, and ★ marks up to three stops to consider. Below it are the chosen stop's crossings that lost birds |
+
+The report stars the three stops where most birds landed late, leaving out the four with a caution (below) and any where no bird landed. The stars are only a rule of thumb. But few deaths at a reserve are no reason to lift it, since it may be what kept those birds alive. On globes 1 to 200, moving the reserves to where most birds died kept 40% of the terns, and moving them to the stars kept 71%.
 
 A flock can cross two or three bands of stops on a full load of fat, so reserves do most when they're spread along the route, at stops that many birds use.
 

@@ -18,7 +18,7 @@ pub fn help() -> List<List<Run>> {
     prose("They leave by the calendar, but their food blooms earlier each year."),
     prose("You have three reserves. A reserve keeps the fishing fleets out, so a"),
     prose("bloom lingers for birds that come late. It stays until New Year, and"),
-    prose("then you may move it. Watch the chart for hungry landings (△▽)."),
+    prose("then you may move it. Try the stops with a star (★) on page 6."),
     [],
     prose("On the globe a letter is a stop, green is a bloom and ↑↓ is a wind."),
     prose("Flocks fly as ▲▼ and rest as v, and turn red as their fat runs out."),

@@ -179,6 +179,13 @@ test "the legend and the help say what a plus, a minus and a ~ mean" {
   expect help.contains("~12 means none came, but they were due 12 days after it.")
 }
 
+test "the help sends the warden to the report's stars, and not to the hollow arrows" {
+  var player = Player()
+  help = card_on(player.press("?")).join(" ")
+  expect help.contains("Try the stops with a star (★) on page 6.") and not help.contains("△")
+  expect help.contains("←→ 1-6 turn the page")
+}
+
 test "the page of flocks says what each is doing, and the arrows choose a flock there" {
   var player = Player()
   expect player.press("4").count("at Nether Ice, staying for the summer") == 12
