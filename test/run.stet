@@ -91,6 +91,17 @@ fn main() {
     count = play_year(terminal, edit screen, year, count)
   }
 
+  // Run into one more New Year, and then read back through every report.
+  terminal.add("2++ ".bytes)
+  wait_for(terminal, edit screen, "Report on year 200 ")
+  wait_for(terminal, edit screen, "Year 201   1 Jan")
+  for year in reverse 0..200 {
+    terminal.add("[".bytes)
+    wait_for(terminal, edit screen, "Report on year {year} ")
+  }
+
+  terminal.add(" ".bytes)
+  wait_for(terminal, edit screen, "[2 Chart]")
   terminal.add("q".bytes)
 
   // Read to the end, since it can't end while the terminal's buffer is full.
