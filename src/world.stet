@@ -32,6 +32,12 @@ pub type World {
   claim @flocks.sum(flock => flock.birds) == @ledger.balance()
   // Every finished year has its census.
   claim @ledger.years.size == @date.year
+  // It has its report too, whose deaths add up to the census's losses to hunger and at sea.
+  claim @logbook.reports.size == @date.year
+  claim every year in 0..@date.year {
+    @logbook.reports[year].accounts_for(@ledger.years[year].losses)
+  }
+  claim @logbook.this_year.accounts_for(@ledger.losses)
   // Nothing lifts or frees a fixed reserve before New Year.
   claim every method {
     every stop: Stop {
@@ -123,6 +129,7 @@ pub fn World.live_day(edit self) {
 
   claim Ledger.record.calls.size == Flock.live_day.calls.size
   claim @ledger.founders == old @ledger.founders and (old @ledger.years).is_prefix_of(@ledger.years)
+  claim (old @logbook.reports).is_prefix_of(@logbook.reports)
 
   @wind.pass_day()
   for stop in Stop.all {
