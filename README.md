@@ -56,13 +56,14 @@ One game's comparison with no reserves is partly luck. A small change can send a
 - Each day, all the flocks at a stop together eat no more than it held that morning, and it keeps what they don't eat. What they eat pays exactly for their upkeep, their change in fat and their chicks' meals, except that birds with no fat left go short. A flock stops eating only when it's full, can catch no more or has emptied the stop. It gains nothing in flight, and no more chicks fledge than were fed.
 - Every finished year has a census, which equals the last plus chicks minus losses. On every day, the last census plus the year's chicks minus its losses is the number of birds in the flocks. The ledger records just the chicks and losses that the flocks report, and a census is never changed afterward.
 - Every finished year has a report, which is never changed afterward. Its Starved figures add up to that year's census losses to hunger, and its At sea figures to the losses at sea. A stop's crossings add up to its At sea. Which stop a death is put at, and summing the crossings that don't fit on the screen, are only tested.
+- No star goes to one of the four cautioned stops, or to one where no bird landed. Of the others, the three with the most late birds get one, with ties going to the most landed and then to the first in order, or all of them if there are fewer. The stars depend only on that year's report, so they never change. Counting the landed and late birds is only tested.
 - No more than three stops are protected at once. A spare reserve can always be placed, and placing or lifting one changes no other stop's protection. Once a day has passed it stays until New Year, and at any other time it can be lifted, which makes it spare again. No stop ever has less food for being protected overnight.
 - A flock never leaves a summer home before its day in the calendar, which never changes. From that day on it stays only while no stop is in reach.
 - Every bloom peaks earlier each year, by a tenth of a day or more. Its food comes earlier with it: more grows than last year on each of the ten days before the new peak, and less on each of the ten after the old one. The date on the screen is rounded to a day, so it often stays the same. It never gets later, it gets earlier in any ten years, and no day of that year grows more food at that stop.
 - For each cell of a stop's row that has landings, the chart picks one of them, and none of the others has a worse grade. Averaging and grading a stay, breaking a tie and drawing the arrow are only tested.
 
 ## What's only tested
-Which of the possible stops a flock prefers, when it moves on, how good it remembers the fishing to be, and how many birds hatch and die. How much a bird can catch from a stock, and how fast the blooms move. That a reserve makes a bloom linger, and that good reserves save terns, which holds over several globes but not on every one. That a globe's yearly counts stay the same from one version to the next, which is checked on three globes. The globe's distances, and which stops they put in sight. What the survey makes of each day, that a line which tells of hunger has a hollow arrow in its row, the report's counts of landed, late and hungry birds and its marks for reserves, that a key protects the chosen stop, that a running game pauses at New Year, and everything on the screen. Overflow and indexes that the compiler couldn't prove safe are checked at run time.
+Which of the possible stops a flock prefers, when it moves on, how good it remembers the fishing to be, and how many birds hatch and die. How much a bird can catch from a stock, and how fast the blooms move. That a reserve makes a bloom linger, and that good reserves save terns, as following the stars does, which holds over several globes but not on every one. That a globe's yearly counts stay the same from one version to the next, which is checked on three globes. The globe's distances, and which stops they put in sight. What the survey makes of each day, that a line which tells of hunger has a hollow arrow in its row, the report's counts of landed, late and hungry birds and its marks for reserves, that a key protects the chosen stop, that a running game pauses at New Year, and everything on the screen. Overflow and indexes that the compiler couldn't prove safe are checked at run time.
 
 ## Where things are
 In src/, `atlas`, `food`, `wind`, `route`, `flock`, `reserves`, `census`, `survey` and `logbook` are the parts of the simulation, and `world` runs them a day at a time. `app` is the state of the interface, `view` has the keys and the layout, and `globe`, `chart`, `trend`, `roster`, `register`, `report`, `caution` and `cards` draw the pages. `stars` picks the report's stars. NOTES.md has the rules in more detail.
