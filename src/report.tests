@@ -1,4 +1,4 @@
-import arrays
+import ./atlas { per_stop }
 import ./view { Player }
 
 // The line of a screen that has this stop's row of the table.
@@ -197,7 +197,7 @@ test "whatever was lost, the crossings fit their room, and their numbers add up 
   sizes: [u16; stop_count],
   wider: u8,
 ) {
-  lost: [Size; stop_count] = arrays.map(sizes, size => Size(size))
+  lost: [Size; stop_count] = per_stop(stop => Size(sizes[Int(stop)]))
   (columns, rows) = (78 + Int(wider) / 2, each(1, 2))
   lines = lines_for(lost, columns, rows)
   expect lines.size <= rows and lines.all(line => line.size <= columns)
