@@ -53,7 +53,10 @@ pub fn Survey.observe(
   catches: [Catch; stop_count],
 ) {
   @tallies.grow_to(date.year + 1, [[Tally {}; stop_count]; 2])
-  @landings.retain(landing => landing.date.day != date.day)
+
+  // The landings are in order of time, so those of a year ago today come first.
+  while @landings.first()?.date.day == date.day { _ = @landings.remove(0) }
+
   for at, catch_rate in catches { @fishing[at][date.day] = catch_rate }
 
   for at, flock in flocks {
