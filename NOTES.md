@@ -1,7 +1,7 @@
 # Notes
 
 ## Open questions about the spec
-None.
+- Should s lift a reserve that has to stay until New Year? Its ticket says that it works on any day and lifts each reserve with no star, but rule 5 keeps such a reserve, and Enter can't lift it either. For now rule 5 wins: s leaves that reserve, moves the others, and says which stayed. On 1 January every reserve is free to move, so it doesn't arise.
 
 ## Rules that must always hold
 1. A flock only sets off for a stop that it remembers or can see.
@@ -14,6 +14,8 @@ None.
 8. The same globe with the same reserves gives the same census, every year. A change to the screen never alters it.
 9. In every year's report, Starved and At sea add up to that year's census losses to hunger and at sea, and each stop's crossings add up to its At sea.
 10. A finished year's figures and stars never change.
+11. s changes nothing but the reserves and the bottom row, and pressing it twice on the same day leaves the game as pressing it once does.
+12. A game played with s has the same census as one where the same reserves were set with Enter.
 
 ## Other rules that a player would notice
 - A year has twelve months of 30 days. Year 0 is lived before the game opens, with no reserves, so the charts start full. If the terns declined in it, it's lived again with other weather.
@@ -37,7 +39,9 @@ None.
 - The stars go to the three stops with the most late birds, then the most landed, then the first in order. The four cautioned stops and those where no bird landed get none, so there may be fewer than three.
 - The report lists the chosen stop's crossings that lost birds, worst first, with ties in the stops' order. If they don't all fit, it ends with the sum of the rest.
 - [ and ] work only on the report, and stop at year 0 and at the latest finished year. Every New Year sets the report to the latest, however it's reached and whichever page is showing.
-- A running game pauses on each 1 January, before that day is lived, and turns to the report, unless a verdict is due. The next Space that runs it goes back to the page that was showing, unless the page has been turned since, by a key or by a verdict. n, 6, [ and ] don't turn it.
+- s works only on the report, with no card up, whether the game is paused or running. It goes by the year that's showing. It lifts each reserve with no star and protects each starred stop, and a starred stop that's already a reserve keeps its standing. With one or two stars the other reserves end up spare. With none, nothing changes, and it's refused with "Year 27 has no stars."
+- s leaves a reserve that has to stay until New Year, and a refusal names each such reserve that has no star. If that leaves too few reserves for the stars, they go to the starred stops in the stars' own order: most late birds, then most landed, then first.
+- A running game pauses on each 1 January, before that day is lived, and turns to the report, unless a verdict is due. The next Space that runs it goes back to the page that was showing, unless the page has been turned since, by a key or by a verdict. n, s, 6, [ and ] don't turn it.
 - The row of pages shortens "globe no. 21" to "globe 21" or "#21" when it needs the room, and always has every digit.
 - A refusal stays on the bottom row until the next key, New Year or the verdict.
 - The verdict comes after year 25, or when the last tern dies. It goes by the terns that are left, as a percentage of those at the start, rounded up: the chain is frayed from 40, has held from 75, and the terns thrive from 100. It's green where the chain has held, orange where it's frayed, and red for worse. Play can go on after it. Nothing is saved.
