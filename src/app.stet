@@ -1,6 +1,7 @@
 // The state of the interface, and what the player can do to it. It knows nothing of the screen.
 import ./atlas { Stop }
 import ./calendar { Date, term_years }
+import ./stars
 import ./world { World }
 
 // At each pace, so many days pass on each beat of a timer.
@@ -101,6 +102,19 @@ pub fn App.toggle_reserve(edit self) {
       :fixed_until_new_year => "The reserve at {@stop.title} stays until New Year."
     }
   }
+}
+
+// Moves the reserves to the stars of the report that's showing.
+pub fn App.follow_stars(edit self) {
+  if @page is not :report { return }
+
+  starred = stars.choose(@world.logbook.reports[@report_year()])
+  if starred.is_empty() {
+    @notice = "Year {@report_year()} has no stars."
+    return
+  }
+
+  @world.move_reserves(starred)
 }
 
 pub fn App.show_verdict(edit self) {

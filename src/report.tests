@@ -1,5 +1,5 @@
 import ./atlas { per_stop }
-import ./view { Player }
+import ./view { Player, verdict_on }
 
 // The line of a screen that has this stop's row of the table.
 fn row_of(screen: Str, stop: Stop) -> Str {
@@ -221,4 +221,93 @@ test "on the screen, the totals are the census's, and each stop's crossings add 
 
     _ = player.press("[")
   }
+}
+
+test "s puts the reserves on the stars, where they're new and can be taken back" {
+  var player = Player.on_globe(21)
+  screen = player.press("6s")
+  expect marked(screen, "◆") == [:ember, :fathom, :halcyon] and marked(screen, "●") == []
+  expect screen.contains("Year 1   1 Jan   3,965 terns   ◆◆◆") and screen.contains("paused")
+  expect marked(screen, "›") == [:aurora] and screen.ends_with("q quit")
+  expect player.press("s") == screen
+  expect player.press("jjjj").contains("Ember Shoal: a new reserve")
+  expect marked(player.press("\r"), "◆") == [:fathom, :halcyon]
+}
+
+test "s leaves a starred reserve as it is, and Space still goes back after New Year's pause" {
+  var player = Player.on_globe(2, [:drift, :halcyon, :kelp])
+  _ = player.press("++ ")
+  expect player.wait(70).contains("Year 2   1 Jan")
+  expect marked(player.press("s"), "◆") == [:fathom, :halcyon, :kelp]
+  expect player.press("j".repeat(Int(Stop.halcyon)))
+    .contains("Halcyon Deep: a reserve, free to move")
+  expect player.press("jjj").contains("Kelp Narrows: a reserve, free to move")
+  expect player.press(" ").contains("[1 Globe]") and not player.sees("paused")
+  expect player.wait(70).contains("Year 3   1 Jan   4,290 terns") and player.sees("paused")
+}
+
+test "s goes by the year that's showing" {
+  var player = Player.on_globe(21)
+  screen = player.press("n".repeat(19) + "6[s")
+  expect screen.contains("Report on year 18 ") and marked(screen, "◆") == [:ember, :indigo, :kelp]
+  expect marked(player.press("]s"), "◆") == [:fathom, :halcyon, :jade]
+  expect player.press("n").contains("1,543 terns")
+}
+
+test "s and n in turn play a whole term" {
+  var player = Player.on_globe(21)
+  screen = player.press("6" + "sn".repeat(25))
+  expect screen.contains("The chain is frayed")
+  expect verdict_on(screen)[1..] == [
+    "Terns when you began 3,965",
+    "Terns on 1 Jan of year 26 1,588",
+    "That day, with no reserves 217",
+  ]
+}
+
+test "s works at once in a running game, which runs on" {
+  var player = Player.on_globe(21)
+  _ = player.press("6 ")
+  expect player.wait(65).contains("Year 1   6 Mar")
+  screen = player.press("s")
+  expect marked(screen, "◆") == [:ember, :fathom, :halcyon] and screen.contains("Year 1   6 Mar")
+  expect player.wait(1).contains("Year 1   7 Mar")
+  report = player.press("n")
+  expect report.contains("Report on year 1 ") and marked(report, "●") == [:ember, :fathom, :halcyon]
+}
+
+test "with only two stars, s leaves a reserve spare" {
+  var player = Player.on_globe(25)
+  expect marked(player.press("n".repeat(24) + "6"), "★") == [:drift, :fathom]
+  expect marked(player.press("pjjjjjjpjjjjjjp"), "◆") == [:aurora, :glass, :mist]
+  expect marked(player.press("s"), "◆") == [:drift, :fathom] and player.sees("◆◆◇")
+}
+
+// A player on page 6 of globe 37 as year 28 begins, with a new reserve at Glass Bay.
+fn after_a_year_with_no_stars() -> Player {
+  var player = Player.on_globe(37)
+  expect player.press("n".repeat(25) + "\rn\r6nnjjjjjjp").contains("Year 28   1 Jan")
+  player
+}
+
+test "in a year with no star, s changes nothing and says so" {
+  var player = after_a_year_with_no_stars()
+  before = player.press("")
+  refused = player.press("s")
+  expect refused.lines()[..23] == before.lines()[..23] and marked(refused, "◆") == [:glass]
+  expect refused.lines()[23] == " Year 27 has no stars." and player.press("s") == refused
+  expect marked(player.press("[s"), "◆") == [:indigo, :kelp, :mist] and not player.sees("no stars")
+}
+
+test "the refusal for a year with no star lasts until the next key or New Year" {
+  var player = after_a_year_with_no_stars()
+  _ = player.press("++ s")
+  expect player.wait(59).contains("Year 27 has no stars.")
+  expect (if each(true, false) { player.press("x") } else { player.wait(1) }).ends_with("q quit")
+}
+
+test "s does nothing on another page or under a card" {
+  var player = Player.on_globe(21)
+  screen = player.press(each("1", "2", "3", "4", "5", "6?", "n".repeat(25) + "\r6v"))
+  expect player.press("s") == screen and screen.contains("◇◇◇") and screen.ends_with("q quit")
 }

@@ -61,6 +61,15 @@ pub fn Reserves.toggle(edit self, stop: Stop) {
   }
 }
 
+// Lifts the reserves that are elsewhere, unless they're fixed, and then protects these stops in
+// order, for as long as there's one to spare.
+pub fn Reserves.move_to(edit self, stops: [Stop]) {
+  @placed.retain(reserve => reserve.standing is :fixed or stops.has(reserve.stop))
+  for stop in stops {
+    if @spare() > 0 and not @covers(stop) { @placed.push(Reserve { stop, standing: :new }) }
+  }
+}
+
 // A night places and lifts no reserve. It fixes those that are new, and New Year's frees them all.
 pub spec fn Reserves.follows(self, yesterday: Reserves, is_new_year: Bool) -> Bool {
   @spare() == yesterday.spare() and every stop: Stop {

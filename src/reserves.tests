@@ -18,3 +18,15 @@ test "once a day has passed, a reserve stays until New Year" {
   reserves.toggle(:cold)
   expect not reserves.covers(:cold) and reserves.spare() == 3
 }
+
+test "a move leaves a fixed reserve, and gives the others to the first of the stops" {
+  var reserves = Reserves()
+  reserves.toggle(:cold)
+  reserves.end_day(true)
+  reserves.toggle(:glass)
+  reserves.end_day(false)
+  reserves.toggle(:jade)
+  reserves.move_to([:mist, :drift, :ember])
+  expect Stop.all.filter(stop => reserves.covers(stop)) == [:drift, :glass, :mist]
+  expect reserves.standing(:glass) == :fixed and reserves.standing(:mist) == :new
+}

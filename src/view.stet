@@ -70,6 +70,7 @@ fn handle_keys(edit app: App) {
   if is_typed('[') { app.change_report_year(-1) }
   if is_typed(']') { app.change_report_year(1) }
   if ui.is_pressed(:enter) or is_typed('p') { app.toggle_reserve() }
+  if is_typed('s') { app.follow_stars() }
   if is_typed(' ') { app.run_or_pause() }
   if is_typed('+') or is_typed('=') { app.change_pace(1) }
   if is_typed('-') { app.change_pace(-1) }

@@ -267,7 +267,7 @@ test "Space closes the help, and doesn't start the game" {
 }
 
 // The verdict's lines that aren't blank, with single spaces.
-fn verdict_on(screen: Str) -> List<Text> {
+pub fn verdict_on(screen: Str) -> List<Text> {
   card_on(screen).filter(line => not line.is_empty()).map(line => line.words().list().join(" "))
 }
 
@@ -382,7 +382,7 @@ test "at any pace and from any day, a running game pauses on 1 January and turns
 test "after New Year's pause, Space runs on and goes back to the page that was showing, just once" {
   page = each(Page.all)
   var player = Player.at_new_year(page)
-  expect player.press(each("", "jjjp", "[", "6", "+", "? ", "n")).contains("[6 Report]")
+  expect player.press(each("", "jjjp", "s", "[", "6", "+", "? ", "n")).contains("[6 Report]")
   expect player.press(" ").contains("{page.title}]") and not player.sees("paused")
   expect not player.wait(1).contains(" 1 Jan")
   expect player.press("6  ").contains("[6 Report]")
@@ -469,7 +469,9 @@ test "any keys at any size leave a whole screen, and three reserves at most" (
     session: ui.Session.new((80 + Int(wider), 24 + Int(taller) / 2)),
   }
 
-  keys = ["\r", "p", "j", "j", "k", " ", "+", "n", "\t", "?", "r", "v", "3", "5", "6", "[", "]"]
+  keys = [
+    "\r", "p", "j", "j", "k", " ", "+", "n", "\t", "?", "r", "v", "3", "5", "6", "[", "]", "s",
+  ]
   for choice in choices {
     _ = player.press(keys[choice % keys.size])
     expect player.wait(1).contains("{player.app.world.birds().with_commas()} terns")
@@ -499,6 +501,7 @@ const keys_but_quit: [Str] = [
   "6",
   "[",
   "]",
+  "s",
 ]
 
 fn key_for(choice: u8) -> Str { keys_but_quit[choice % keys_but_quit.size] }

@@ -103,6 +103,8 @@ pub fn World.toggle_reserve(edit self, stop: Stop) {
   @reserves.toggle(stop)
 }
 
+pub fn World.move_reserves(edit self, stops: [Stop]) { @reserves.move_to(stops) }
+
 pub fn World.live_day(edit self) {
   claim @date.year * 360 + @date.day == old @date.year * 360 + old @date.day + 1
   claim identical(@atlas, old @atlas)
