@@ -54,7 +54,7 @@ pub data App {
   years_back: Size = 0,
   pace: Pace = :steady,
   is_running: Bool = false,
-  // Why the last key did nothing, or empty. It lasts until the next key, New Year or the verdict.
+  // What the last key couldn't do, or empty. It lasts until the next key, New Year or the verdict.
   notice: Text = "",
 }
 
@@ -99,7 +99,7 @@ pub fn App.toggle_reserve(edit self) {
   @world.toggle_reserve(@stop) catch refusal {
     @notice = match refusal {
       :none_left => "All three reserves are in use. Lift one first."
-      :fixed_until_new_year => "The reserve at {@stop.title} stays until New Year."
+      :fixed_until_new_year => fixed_notice([@stop])
     }
   }
 }
@@ -115,6 +115,19 @@ pub fn App.follow_stars(edit self) {
   }
 
   @world.move_reserves(starred)
+  stayed = Stop.all.filter(stop => @world.reserves.covers(stop) and not starred.has(stop))
+  if not stayed.is_empty() { @notice = fixed_notice(stayed) }
+}
+
+fn fixed_notice(stops: [Stop]) -> Text {
+  require not stops.is_empty()
+
+  last = stops[stops.size - 1].title
+  if stops.size == 1 { return "The reserve at {last} stays until New Year." }
+
+  // With "The" in front, three long names would overrun 80 columns.
+  others = stops[..stops.size - 1].map(stop => stop.title)
+  "Reserves at {others.join(", ")} and {last} stay until New Year."
 }
 
 pub fn App.show_verdict(edit self) {

@@ -311,3 +311,103 @@ test "s does nothing on another page or under a card" {
   screen = player.press(each("1", "2", "3", "4", "5", "6?", "n".repeat(25) + "\r6v"))
   expect player.press("s") == screen and screen.contains("◇◇◇") and screen.ends_with("q quit")
 }
+
+test "s leaves a reserve that has stood for a day, moves the others, and says which stayed" {
+  (fixed, reserves, notice): (List<Stop>, List<Stop>, Str) = each(
+    ([:glass], [:fathom, :glass, :halcyon], "The reserve at Glass Bay stays until New Year."),
+    (
+      [:mist, :glass],
+      [:fathom, :glass, :mist],
+      "Reserves at Glass Bay and Mist Haven stay until New Year.",
+    ),
+    (
+      [:bramble, :indigo, :lantern],
+      [:bramble, :indigo, :lantern],
+      "Reserves at Bramble Bank, Indigo Bight and Lantern Rock stay until New Year.",
+    ),
+    ([:ember, :glass], [:ember, :fathom, :glass], "The reserve at Glass Bay stays until New Year."),
+  )
+  var player = Player.on_globe(21, fixed)
+  _ = player.press("6 ")
+  _ = player.wait(1)
+
+  // If a reserve is spare, this puts it at Aurora Cape, where it's new and can still be lifted.
+  screen = player.press("ps")
+  expect marked(screen, "◆") == reserves and screen.lines()[23] == " {notice}"
+  expect player.press("s") == screen
+
+  freed = player.press("n[s")
+  expect marked(freed, "◆") == [:ember, :fathom, :halcyon] and freed.ends_with("q quit")
+}
+
+test "s has nothing to refuse when the reserves that must stay are on stars" {
+  var player = Player.on_globe(21, [:ember])
+  _ = player.press("6 ")
+  _ = player.wait(1)
+  screen = player.press("jjjjs")
+  expect marked(screen, "◆") == [:ember, :fathom, :halcyon] and screen.ends_with("q quit")
+  expect screen.contains("Ember Shoal: a reserve until New Year")
+}
+
+// Does by hand what s should do, with Enter, which refuses whatever isn't allowed.
+fn follow_stars_with_enter(edit player: Player) {
+  screen = player.press("")
+  (starred, protected) = (marked(screen, "★"), marked(screen, "◆"))
+  if starred.is_empty() { return }
+
+  to_lift = protected.filter(stop => not starred.has(stop))
+  to_place = starred
+    .filter(stop => not protected.has(stop))
+    .sorted_by(stop => (-figures_at(screen, stop)[1], -figures_at(screen, stop)[0]))
+  chosen = player.app.stop
+  for stop in to_lift + to_place {
+    player.app.stop = stop
+    _ = player.press("\r")
+  }
+
+  player.app.stop = chosen
+}
+
+type Turn = follow_stars | toggle(Stop) | year_before | year_after | run_or_pause | skip
+
+test "on any day, s leaves the game and its census as Enter would, and a second s changes nothing" (
+  seed: u32,
+  turns: [Turn; 16],
+) {
+  set_time_limit(120s)
+  var with_s = Player.on_globe(seed), with_enter = Player.on_globe(seed)
+  expect with_s.press("6nnn") == with_enter.press("6nnn")
+  for turn in turns {
+    if turn is :toggle(stop) {
+      with_s.app.stop = stop
+      with_enter.app.stop = stop
+    }
+
+    key = match turn {
+      :follow_stars => "s"
+      :toggle(_) => "p"
+      :year_before => "["
+      :year_after => "]"
+      :run_or_pause => " "
+      :skip => "n"
+    }
+
+    screen = with_s.press(key)
+    if turn is :follow_stars {
+      expect with_s.preview("s") == screen
+      follow_stars_with_enter(edit with_enter)
+    } else {
+      _ = with_enter.press(key)
+    }
+
+    expect with_s.wait(1).lines()[..23] == with_enter.wait(1).lines()[..23]
+    expect Stop.all.all(
+      stop => with_s.app.world.reserves.standing(stop)
+        == with_enter.app.world.reserves.standing(stop)
+    )
+  }
+
+  _ = with_s.press("n")
+  _ = with_enter.press("n")
+  expect with_s.app.world.ledger.years == with_enter.app.world.ledger.years
+}

@@ -431,7 +431,7 @@ test "whatever is pressed, a running game never slips through New Year" (choices
 }
 
 // What a window of 80 by 24 would show if these keys were pressed now. The game isn't changed.
-fn Player.preview(self, keys: Str) -> Text {
+pub fn Player.preview(self, keys: Str) -> Text {
   var other = Player { app: @app, session: ui.Session.new((80, 24)) }
   other.press(keys)
 }
