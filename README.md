@@ -20,6 +20,7 @@ It needs a terminal of at least 80 by 24, and uses more room if there is any. In
 | n | Skip to New Year |
 | ← →, Tab, or 1 to 6 | Turn the page |
 | [ ] | On page 6, go back or forward a year |
+| s | On page 6, move the reserves to the stars of the year that's showing. With one or two stars the rest end up spare, and with none nothing changes. A reserve that has to stay until New Year stays, and the bottom row says so |
 | ? | Help |
 | v | Bring back the latest verdict |
 | r | At the verdict, try the same globe again |

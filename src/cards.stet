@@ -25,13 +25,21 @@ pub fn help() -> List<List<Run>> {
     prose("On the chart, +12 means birds landed 12 days after the peak, and -12"),
     prose("before it. ~12 means none came, but they were due 12 days after it."),
     [],
-    ink.key_hints([("↑↓", "choose a stop"), ("Enter", "protect it, or lift its reserve")]),
+    ink.key_hints([
+      ("↑↓", "choose a stop"),
+      ("Enter", "protect it, or lift its reserve"),
+      ("?", "this card"),
+    ]),
+    ink.key_hints([
+      ("←→ 1-6", "turn the page"),
+      ("s", "on page 6, move the reserves to the stars"),
+    ]),
     ink.key_hints([
       ("Space", "run or pause"),
       ("+ -", "change the pace"),
       ("n", "skip to New Year"),
+      ("q", "quit"),
     ]),
-    ink.key_hints([("←→ 1-6", "turn the page"), ("?", "this card"), ("q", "quit")]),
   ]
 }
 

@@ -109,11 +109,12 @@ fn draw_legend(edit frame: Frame, top: Int) {
   ])
   frame.put_row(1, top + 1, [
     ink.run("Late", ink.green),
-    ink.run(": landed {late_days} or more days after the peak     ", ink.gray),
-    ink.run("[", ink.gold),
-    ink.run(" year before  ", ink.gray),
-    ink.run("]", ink.gold),
-    ink.run(" year after", ink.gray),
+    ink.run(": landed {late_days}+ days after peak  ", ink.gray),
+    ink.run("[ ]", ink.gold),
+    ink.run(" year before/after  ", ink.gray),
+    ink.run("s", ink.gold),
+    ink.run(" move reserves to ", ink.gray),
+    ink.run("★", ink.green),
   ])
 }
 

@@ -108,8 +108,9 @@ test "at any size the whole report shows, whichever stop is chosen, and a cautio
     for words in [
       "Report on year 19",
       "◆ reserve now  ● reserve that year  ★ most late birds, cautioned stops aside",
-      "Late: landed 10 or more days after the peak",
-      "[ year before  ] year after",
+      "Late: landed 10+ days after peak",
+      "[ ] year before/after",
+      "s move reserves to ★",
       "{chosen.title}: open to the fleets. Next year it blooms",
     ] {
       expect screen.contains(words)

@@ -186,6 +186,15 @@ test "the help sends the warden to the report's stars, and not to the hollow arr
   expect help.contains("←→ 1-6 turn the page")
 }
 
+test "at 80 by 24, the help names each of its keys in full" {
+  var player = Player()
+  expect card_on(player.press("?")).filter(line => not line.is_empty()).last_items(3) == [
+    "↑↓ choose a stop  Enter protect it, or lift its reserve  ? this card",
+    "←→ 1-6 turn the page  s on page 6, move the reserves to the stars",
+    "Space run or pause  + - change the pace  n skip to New Year  q quit",
+  ]
+}
+
 test "the page of flocks says what each is doing, and the arrows choose a flock there" {
   var player = Player()
   expect player.press("4").count("at Nether Ice, staying for the summer") == 12
