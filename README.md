@@ -59,6 +59,7 @@ One game's comparison with no reserves is partly luck. A small change can send a
 - Every finished year has a report, which is never changed afterward. Its Starved figures add up to that year's census losses to hunger, and its At sea figures to the losses at sea. A stop's crossings add up to its At sea. Which stop a death is put at, and summing the crossings that don't fit on the screen, are only tested.
 - No star goes to one of the four cautioned stops, or to one where no bird landed. Of the others, the three with the most late birds get one, with ties going to the most landed and then to the first in order, or all of them if there are fewer. The stars depend only on that year's report, so they never change. Counting the landed and late birds is only tested.
 - No more than three stops are protected at once. A spare reserve can always be placed, and placing or lifting one changes no other stop's protection. Once a day has passed it stays until New Year, and at any other time it can be lifted, which makes it spare again. No stop ever has less food for being protected overnight.
+- Moving the reserves to a year's stars leaves them on exactly those stops, unless one that has no star must stay until New Year. That one stays, and the others go to the best stars first. A starred reserve is left as it is, and a year with no star moves none. Nothing else changes but the bottom row, on pages 1 to 5 nothing changes at all, and a second move on the same day moves no reserve. That s makes the move unless a card is up, what the bottom row then says, and that the census is the same as with Enter are only tested.
 - A flock never leaves a summer home before its day in the calendar, which never changes. From that day on it stays only while no stop is in reach.
 - Every bloom peaks earlier each year, by a tenth of a day or more. Its food comes earlier with it: more grows than last year on each of the ten days before the new peak, and less on each of the ten after the old one. The date on the screen is rounded to a day, so it often stays the same. It never gets later, it gets earlier in any ten years, and no day of that year grows more food at that stop.
 - For each cell of a stop's row that has landings, the chart picks one of them, and none of the others has a worse grade. Averaging and grading a stay, breaking a tie and drawing the arrow are only tested.

@@ -106,6 +106,20 @@ pub fn App.toggle_reserve(edit self) {
 
 // Moves the reserves to the stars of the report that's showing.
 pub fn App.follow_stars(edit self) {
+  // Nothing changes but the reserves and the notice, and on another page not even those.
+  claim identical(self, App { ..old self, world: @world, notice: @notice })
+  claim @world.differs_only_in_reserves(old @world)
+  claim if @page is not :report { identical(self, old self) }
+
+  // A move leaves the reserves settled, so a second one has nothing to do.
+  claim if @page is :report {
+    shown = stars.choose((old @world).logbook.reports[@world.date.year - 1 - @years_back])
+    (shown.is_empty() or @world.reserves.is_moved_from((old @world).reserves, shown))
+      and if shown.is_empty() or (old @world).reserves.is_settled_on(shown) {
+        identical(@world, old @world)
+      }
+  }
+
   if @page is not :report { return }
 
   starred = stars.choose(@world.logbook.reports[@report_year()])

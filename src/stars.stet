@@ -17,6 +17,11 @@ pub fn choose(report: Report) -> List<Stop> {
     }
   }
 
+  // The best comes first, so it's the first to get a reserve if there are too few.
+  claim every later in 0..result.size {
+    every earlier in 0..later { outranks(report, result[earlier], result[later]) }
+  }
+
   var ranked = Stop.all.filter(stop => report.entry(stop).landed > 0 and not caution.applies(stop))
   ranked.sort_by(stop => (-report.entry(stop).late, -report.entry(stop).landed, Int(stop)))
   prove every at, stop in ranked { not ranked[..at].has(stop) }

@@ -103,7 +103,12 @@ pub fn World.toggle_reserve(edit self, stop: Stop) {
   @reserves.toggle(stop)
 }
 
-pub fn World.move_reserves(edit self, stops: [Stop]) { @reserves.move_to(stops) }
+pub fn World.move_reserves(edit self, stops: [Stop]) {
+  claim @reserves.is_moved_from(old @reserves, stops)
+  claim if (old @reserves).is_settled_on(stops) { identical(self, old self) }
+
+  @reserves.move_to(stops)
+}
 
 pub fn World.live_day(edit self) {
   claim @date.year * 360 + @date.day == old @date.year * 360 + old @date.day + 1

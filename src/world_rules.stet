@@ -1,6 +1,10 @@
 // The terms that the world's claims use.
 part of world
 
+pub spec fn World.differs_only_in_reserves(self, other: World) -> Bool {
+  identical(self, World { ..other, reserves: @reserves })
+}
+
 // What a stop will hold when the birds begin to feed on the day that's about to be lived.
 spec fn World.morning_stock(self, stop: Stop) -> Int {
   @shoals[Int(stop)].stock_by_morning(bloom_growth(@atlas, stop, @date), @reserves.covers(stop))
