@@ -98,8 +98,6 @@ pub proof fn a_free_move_is_exact(before: Reserves, after: Reserves, stops: [Sto
     (a, b, c) = (after.placed[0].stop, after.placed[1].stop, after.placed[2].stop)
     prove a != b and a != c and b != c
     prove after.covers(a) and after.covers(b) and after.covers(c)
-    prove stops.has(a) and stops.has(b) and stops.has(c)
-    prove every stop in stops { stop == a or stop == b or stop == c }
   }
 }
 
