@@ -91,13 +91,22 @@ fn main() {
     count = play_year(terminal, edit screen, year, count)
   }
 
-  // Run into one more New Year, and then read back through every report.
+  // Run into one more New Year, and then read back through every report, following its stars.
   terminal.add("2++ ".bytes)
   wait_for(terminal, edit screen, "Report on year 200 ")
   wait_for(terminal, edit screen, "Year 201   1 Jan")
   for year in reverse 0..200 {
     terminal.add("[".bytes)
     wait_for(terminal, edit screen, "Report on year {year} ")
+    terminal.add("s".bytes)
+    wait_until(terminal, edit screen, "reserves on year {year}'s stars", shown => {
+      rows = shown.lines()[3..17]
+      if rows.any(row => row.contains("★")) {
+        rows.all(row => row.contains("◆") == row.contains("★"))
+      } else {
+        shown.contains("Year {year} has no stars.")
+      }
+    })
   }
 
   terminal.add(" ".bytes)
