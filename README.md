@@ -52,17 +52,19 @@ Four stops tend to waste a reserve, and pages 1 to 3 and 6 show a caution when y
 One game's comparison with no reserves is partly luck. A small change can send a flock into other weather, so the same reserves can do well on one globe and badly on the next.
 
 ## What's proved
+These rules are proved of the game's workings. That each key does its job, and that the screen shows the right figures and words, are only tested.
+
 - A flock sets off only for a stop that it remembers or can see, and only if its fat would last the distance in the wind where it is. It sets off only the way that its calendar says, and lands only at the stop that it chose, no sooner than the wind allows. When it looks for a stop ahead, it finds one if any meets those conditions. If the stop is in sight, it expects the fishing that's really there that morning, and otherwise what it remembers. No bird dies of running out of fat over the sea unless the wind turns out worse than its flock expected.
-- A flock gains a memory only of a stop where it has been resting, as it leaves, and for that season only. It forgets one only at New Year, more than four years after it last left that stop. What it knows from its parents in year 0 is only tested.
+- A flock gains a memory only of a stop where it has been resting, as it leaves, and for that season only. It forgets one only at New Year, more than four years after it last left that stop in that season. What it knows from its parents in year 0 is only tested.
 - Each day, all the flocks at a stop together eat no more than it held that morning, and it keeps what they don't eat. What they eat pays exactly for their upkeep, their change in fat and their chicks' meals, except that birds with no fat left go short. A flock stops eating only when it's full, can catch no more or has emptied the stop. It gains nothing in flight, and no more chicks fledge than were fed.
-- Every finished year has a census, which equals the last plus chicks minus losses. On every day, the last census plus the year's chicks minus its losses is the number of birds in the flocks. The ledger records just the chicks and losses that the flocks report, and a census is never changed afterward.
+- Every finished year has a census, which equals the last plus chicks minus losses. On every day, the last census plus the year's chicks minus its losses is the number of birds in the flocks. The chicks and losses are just those that the flocks had, and a census is never changed afterward.
 - Every finished year has a report, which is never changed afterward. Its Starved figures add up to that year's census losses to hunger, and its At sea figures to the losses at sea. A stop's crossings add up to its At sea. Which stop a death is put at, and summing the crossings that don't fit on the screen, are only tested.
-- No star goes to one of the four cautioned stops, or to one where no bird landed. Of the others, the three with the most late birds get one, with ties going to the most landed and then to the first in order, or all of them if there are fewer. The stars depend only on that year's report, so they never change. Counting the landed and late birds is only tested.
-- No more than three stops are protected at once. A spare reserve can always be placed, and placing or lifting one changes no other stop's protection. Once a day has passed it stays until New Year, and at any other time it can be lifted, which makes it spare again. No stop ever has less food for being protected overnight.
-- Moving the reserves to a year's stars leaves them on exactly those stops, unless one that has no star must stay until New Year. That one stays, and the others go to the best stars first. A starred reserve is left as it is, and a year with no star moves none. Nothing else changes but the bottom row, on pages 1 to 5 nothing changes at all, and a second move on the same day moves no reserve. That s makes the move unless a card is up, what the bottom row then says, and that the census is the same as with Enter are only tested.
+- No star goes to one of the four cautioned stops, or to one where no bird landed. Of the other stops, the three with the most late birds get one, or all of them if there are fewer than three. Ties go to the most landed, and then to the first in order. The stars depend only on that year's report, so they never change. Counting the landed and late birds is only tested.
+- No more than three stops are protected at once. A spare reserve can always be placed, and placing or lifting one changes no other stop's protection. A new reserve can be lifted on the day that it's placed. After that it stays until New Year, and from then on it can be lifted on any day. Lifting it makes it spare again. A night's protection never leaves a stop with less food than that night would have without it. That says nothing of a whole season, in which a reserve can draw more birds.
+- Moving the reserves to a year's stars leaves them on exactly those stops, unless one that has no star must stay until New Year. That one stays, and the others go to the best stars first. A starred reserve is left as it is, and a year with no star moves none. The move changes nothing else but the bottom row, and does nothing on pages 1 to 5. Making it again on the same day moves no reserve. That the census is the same as with Enter is only tested.
 - A flock never leaves a summer home before its day in the calendar, which never changes. From that day on it stays only while no stop is in reach.
-- Every bloom peaks earlier each year, by a tenth of a day or more. Its food comes earlier with it: more grows than last year on each of the ten days before the new peak, and less on each of the ten after the old one. The date on the screen is rounded to a day, so it often stays the same. It never gets later, it gets earlier in any ten years, and no day of that year grows more food at that stop.
-- For each cell of a stop's row that has landings, the chart picks one of them, and none of the others has a worse grade. Averaging and grading a stay, breaking a tie and drawing the arrow are only tested.
+- Every bloom peaks earlier each year, by a tenth of a day or more. Its food comes earlier with it: more grows than last year on each of the ten days before the new peak, and less on each of the ten after the old one. A peak's date is rounded to a day, and no day of that year grows more food at that stop. From year to year that date often stays the same, but it never gets later, and it gets earlier in any ten years. Which year's peak a page shows isn't proved.
+- Where landings share a cell of the chart, it picks one with the worst fishing: poor, then thin, then good. Averaging and grading a stay, breaking a tie and drawing the arrow are only tested.
 
 ## What's only tested
 Which of the possible stops a flock prefers, when it moves on, how good it remembers the fishing to be, and how many birds hatch and die. How much a bird can catch from a stock, and how fast the blooms move. That a reserve makes a bloom linger, and that good reserves save terns, as following the stars does, which holds over several globes but not on every one. That a globe's yearly counts stay the same from one version to the next, which is checked on three globes. The globe's distances, and which stops they put in sight. What the survey makes of each day, that a line which tells of hunger has a hollow arrow in its row, the report's counts of landed, late and hungry birds and its marks for reserves, that a key protects the chosen stop, that a running game pauses at New Year, and everything on the screen. Overflow and indexes that the compiler couldn't prove safe are checked at run time.
