@@ -1,5 +1,29 @@
 # Reviews
 
+## 2027-01-07, second review, at d50868b
+Two more bugs, and again no panic and no wrong count. The code hasn't changed since the review below, so its bugs and questions are still open.
+
+### Bugs
+**1. On a terminal with 16 colors, the words that say what the keys do are invisible.**
+- Input: `env -u COLORTERM -u TMUX TERM=xterm tmp/main 21`. `TERM=linux` and `TERM=screen` get the same colors.
+- Right answer: text that can be read. README.md asks only for a terminal of 80 by 24, and the text is all there with 256 colors, or with `NO_COLOR=1`.
+- What it did: it drew these in blue on the same blue (`ESC[0;34;44m`).
+  - Every key's meaning, on the help and on the bottom row. The help's last line reads `Space   + -   n   q`, and the verdict offers `Enter   r   q`, with nothing to say that two of them throw the game away.
+  - On page 4, the chosen flock's grams, where it is and what it's doing. The row stops after the bar of fat.
+  - The chosen stop's zeros on page 6, and the cards' borders.
+
+**2. A flock waits for weeks to put on fat while it loses fat every day, and page 4 says "putting on fat".**
+- Input: `tmp/main 79`, Enter, `n` nine times, `4`, and run through May of year 10. Watch Lilac, at Bramble Bank.
+- Right answer: a flock that flies on once the wait is costing it fat, or else a reason that's true. SPEC.md says that a flock weighs its fat before it flies, and README.md that the page shows what each flock is doing and why.
+- What it did: it said "putting on fat" on every day from 3 May to 1 June, while Lilac fell from 31 g to 22 g, and lost some each day. Aurora Cape was in reach all that time. On 2 June it said "too thin to fly on". Lilac left on 7 June with 22 g, and landed with 3 g, eleven days into the chicks' season.
+- It's common. In the terms of globes 1 to 200 with no reserves, it happens on about 120 flock-days a game, and for ten days or more in a row on 161 of the globes. It isn't the full flock of the review below, since these are far from full. If the cure changes when flocks leave, it changes the censuses too.
+
+### What I tried
+- In the built game: terminals with no colors, 16 and 256, looking on every page and card for text in its background's color. SIGTERM, SIGHUP, SIGINT, SIGQUIT and a closed terminal, which all end it, and the signals put the screen back. Mouse and focus reports, and keys in the kitty protocol.
+- Through a caller that isn't committed, on globes 1 to 200, with no reserves and with the stars: page 4's "putting on fat" against each day's change in fat, "too thin to fly on" for a nearly full flock, and "in no hurry" for a straggler half a year late. Only the first was wrong. I played all 400 games to the last tern, which died in year 411 at the latest.
+- On globes 0 to 99,999, every stop has one ahead in sight, so no flock can be stuck for want of a memory. On globes 0 to 2,999, no stop's letter hides another's at 80 by 24. On globes 1 to 60, over 60 years, the lines below pages 1 to 4 always fit, looked at once a month.
+- Amber ends a term far larger than Teal. That's mostly their calendars and not their places in the list, since it turns around when the calendars are swapped.
+
 ## 2027-01-07, at 5562545
 Two small bugs, both in what the screen says. I found no panic, no wrong count, and no fault in `s`.
 
