@@ -2,6 +2,7 @@
 import sockets { FakeSignals }
 import system { FakeEnv, FakeLog, FakeStdin, FakeStdout }
 import unix { FakeTerminal }
+import ./ink
 
 with Env = FakeEnv.new(),
   Log = FakeLog.new(),
@@ -35,4 +36,25 @@ test "the terminal is put back after SIGTERM" {
 test "it says so if there's no terminal" {
   Terminal.attached = false
   expect main() == 1 and Log.lines.any(line => line.contains("can't use the terminal"))
+}
+
+test "with 16 colors, the help, the chosen rows and the verdict's keys can all be read" {
+  set_time_limit(120s)
+  run_as_written()
+  (keys, words) = each(
+    ("", "Space run or pause  + - change the pace  n skip to New Year  q quit"),
+    ("\r4", "Amber 373 ■■■■■■ 60 g at Nether Ice, staying for the summer"),
+    ("\r6", "Aurora Cape 3,550 0 0 0 0"),
+    ("\r" + "n".repeat(25), "Enter carry on  r try this globe again  q quit"),
+  )
+  Env.vars["TERM"] = each("xterm", "linux", "screen")
+  Env.arguments = ["21"]
+  Stdin.after(1s, keys)
+  Stdin.after(2s, "q")
+  expect main() == 0
+
+  // The game is gone once the terminal leaves its alternate screen.
+  screen = ink.played(Stdout.out.cut_bytes("\x1b[?1049l").0, 80, 24)
+  expect screen.text().words().list().join(" ").contains(words.words().list().join(" "))
+  expect ink.writing_on(screen).filter(run => not ink.is_easy_in_16_colors(run.style)) == []
 }
