@@ -1,7 +1,8 @@
 // A Session runs the view with no terminal.
+import colors { ColorSupport }
 import extra/tui { Color }
 import ./atlas { Stop }
-import ./calendar { Date, term_years, year_days }
+import ./calendar { Date, Day, term_years, year_days }
 import ./world { World, with_one_tern }
 
 pub type Player { pub app: App, pub session: ui.Session }
@@ -750,5 +751,64 @@ test "at any height the chart is centered, and its caution is by its legend" {
     caution_rows = if screen.contains(cautions[1].1) { 1 } else { 2 }
     expect caution_on(screen)?.2 == bottom - max(caution_rows - below, 0)
     expect screen.contains("~ no birds came") == (below >= caution_rows)
+  }
+}
+
+// What can't be read on the screen, once a terminal with this palette has drawn it.
+fn Player.illegible(edit self, palette: ColorSupport) -> List<tui.Run> {
+  frame = @session.render((edit provider) => with ui.View = edit provider { show(edit @app) })
+  var display = tui.Display.new(tui.Modes { palette })
+  screen = ink.played(display.draw(frame).bytes, frame.columns, frame.rows)
+  ink.writing_on(screen).filter(
+    run => run.style.color == run.style.background
+      or palette is :ansi16 and not ink.is_easy_in_16_colors(run.style)
+  )
+}
+
+// Until well after the term, when flocks have died out.
+type Years = u8 where it <= 30
+
+test "on any day, page and card, all that's written can be read in 16 colors, 256 or more" (
+  seed: u32,
+  protected: [Stop; 3],
+  chosen: Stop,
+  years: Years,
+  day: Day,
+  wider: Extra,
+  taller: Extra,
+) {
+  set_time_limit(120s)
+  var player = Player.on_globe(seed, protected)
+  for _ in 0..Int(years) * year_days + day { player.app.world.live_day() }
+  player.app.unprotected = player.app.world
+  player.app.latest_verdict = app.Verdict(player.app.world, player.app.unprotected)
+  player.app.stop = chosen
+
+  for size in [(80 + Int(wider), 24 + Int(taller) / 2), (79, 24)] {
+    player.session.resize(size)
+
+    // Enter is refused on page 5, and then closes each card.
+    for keys in ["1", "2", "3", "4", "6", "5", "\r", "?", "\rv", "\r "] {
+      _ = player.press(keys)
+      for palette in [ColorSupport.ansi16, :ansi256, :true_color] {
+        expect player.illegible(palette) == []
+      }
+    }
+  }
+}
+
+test "in every season, the globe's letters, birds and winds can be read on whatever is behind them" (
+  seed: u32,
+  taller: Extra,
+) {
+  set_time_limit(120s)
+  var player = Player.on_globe(seed)
+  player.session.resize((80 + Int(taller), 24 + Int(taller) / 2))
+  for day in 0..year_days {
+    player.app.world.live_day()
+    if day % 10 != 0 { continue }
+    for palette in [ColorSupport.ansi16, :ansi256, :true_color] {
+      expect player.illegible(palette) == []
+    }
   }
 }
