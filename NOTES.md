@@ -16,6 +16,7 @@
 10. A finished year's figures and stars never change.
 11. s changes nothing but the reserves and the bottom row, and pressing it twice on the same day leaves the game as pressing it once does.
 12. A game played with s has the same census as one where the same reserves were set with Enter.
+13. With 16 colors, 256 or more, no letter, figure or arrow is drawn in the color of its own background.
 
 ## Other rules that a player would notice
 - A year has twelve months of 30 days. Year 0 is lived before the game opens, with no reserves, so the charts start full. If the terns declined in it, it's lived again with other weather.
@@ -45,6 +46,7 @@
 - The row of pages shortens "globe no. 21" to "globe 21" or "#21" when it needs the room, and always has every digit.
 - A refusal stays on the bottom row until the next key, New Year or the verdict.
 - The verdict comes after year 25, or when the last tern dies. It goes by the terns that are left, as a percentage of those at the start, rounded up: the chain is frayed from 40, has held from 75, and the terns thrive from 100. It's green where the chain has held, orange where it's frayed, and red for worse. Play can go on after it. Nothing is saved.
+- With 16 colors, all writing is light, on black or blue. The two grays are both the terminal's plain white, and a mark on the globe, a bloom or a bar has blue behind it.
 - Nothing shows beside a card on the rows that it covers.
 - Enter, Esc and ? close either card. Space closes the help, and does nothing on the verdict.
 - Once there has been a verdict, v brings the latest one back on any page, and the row of pages names that key. The card keeps the judgment and figures of the day when it was given, and names that day. No days pass under it, r works on it, and a game that was running goes on when it's closed. Before any verdict, after r and on the help, v does nothing.

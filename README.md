@@ -9,7 +9,7 @@ A reserve keeps the fishing fleets out, so a bloom lingers for birds that come l
     tmp/main        # a random globe
     tmp/main 2      # globe no. 2, which is the same every time
 
-It needs a terminal of at least 80 by 24, and uses more room if there is any. In a smaller one, the game waits.
+It needs a terminal of at least 80 by 24, and uses more room if there is any. In a smaller one, the game waits. It looks best with 256 colors or more, and can be read with 16.
 
 | Key | What it does |
 |-|-|
@@ -67,7 +67,7 @@ These rules are proved of the game's workings. That each key does its job, and t
 - Where landings share a cell of the chart, it picks one with the worst fishing: poor, then thin, then good. Averaging and grading a stay, breaking a tie and drawing the arrow are only tested.
 
 ## What's only tested
-Which of the possible stops a flock prefers, when it moves on, how good it remembers the fishing to be, and how many birds hatch and die. How much a bird can catch from a stock, and how fast the blooms move. That a reserve makes a bloom linger, and that good reserves save terns, as following the stars does, which holds over several globes but not on every one. That a globe's yearly counts stay the same from one version to the next, which is checked on three globes. The globe's distances, and which stops they put in sight. What the survey makes of each day, that a line which tells of hunger has a hollow arrow in its row, the report's counts of landed, late and hungry birds and its marks for reserves, that a key protects the chosen stop, that a running game pauses at New Year, and everything on the screen. Overflow and indexes that the compiler couldn't prove safe are checked at run time.
+Which of the possible stops a flock prefers, when it moves on, how good it remembers the fishing to be, and how many birds hatch and die. How much a bird can catch from a stock, and how fast the blooms move. That a reserve makes a bloom linger, and that good reserves save terns, as following the stars does, which holds over several globes but not on every one. That a globe's yearly counts stay the same from one version to the next, which is checked on three globes. The globe's distances, and which stops they put in sight. What the survey makes of each day, that a line which tells of hunger has a hollow arrow in its row, the report's counts of landed, late and hungry birds and its marks for reserves, that a key protects the chosen stop, that a running game pauses at New Year, that all writing can be read in 16 colors, 256 or more, and everything on the screen. Overflow and indexes that the compiler couldn't prove safe are checked at run time.
 
 ## Where things are
 In src/, `atlas`, `food`, `wind`, `route`, `flock`, `reserves`, `census`, `survey` and `logbook` are the parts of the simulation, and `world` runs them a day at a time. `app` is the state of the interface, `view` has the keys and the layout, and `globe`, `chart`, `trend`, `roster`, `register`, `report`, `caution` and `cards` draw the pages. `stars` picks the report's stars. NOTES.md has the rules in more detail.

@@ -33,6 +33,24 @@ pub fn blank(columns: Int, rows: Int) -> Frame {
   frame
 }
 
+// A terminal with 16 colors shows `band`, `gray` and `slate` as one dark blue, and the pictures in
+// colors too light to write on. So this makes all writing light, on black or blue.
+pub fn adapt_to_16_colors(edit frame: Frame) {
+  for row, runs in frame.runs() {
+    frame.put_row(0, row, runs.map(drawn => in_16_colors(drawn)))
+  }
+}
+
+fn in_16_colors(drawn: Run) -> Run {
+  is_picture = drawn.text.chars.all(char => char is ' ' | '▀'..='▟')
+  if is_picture { return drawn }
+
+  was = drawn.style
+  color: Color = if was.color == gray or was.color == slate { :white } else { was.color }
+  background = if was.background == night { night } else { band }
+  Run { ..drawn, style: Style { ..was, color, background } }
+}
+
 // Keys, each followed by what it does.
 pub fn key_hints(hints: [(Str, Str)]) -> List<Run> {
   hints.flat_map(((key, action)) => [run(key, gold, band), run(" {action}  ", gray, band)])

@@ -1,4 +1,5 @@
 // What the screen shows, and what each key does.
+import colors { ColorSupport }
 import extra/term_ui as ui
 import extra/tui { Frame }
 import ./app { App, Card, Page }
@@ -22,20 +23,21 @@ const header_rows = 2
 const footer_rows = 4
 
 // This runs again after every key or timer, so the state changes only inside a handler.
-pub fn show(edit app: App) {
+pub fn show(edit app: App, palette: ColorSupport) {
   if is_typed('q') { ui.quit() }
 
   // While the player can't see the game, it takes no other key, and no days pass.
   ui.with_size((columns, rows) => {
-    if columns >= min_columns and rows >= min_rows {
-      show_game(edit app)
-    } else {
-      ui.canvas((edit frame) => ask_for_room(edit frame))
-    }
+    has_room = columns >= min_columns and rows >= min_rows
+    if has_room { play(edit app) }
+    ui.canvas((edit frame) => {
+      if has_room { draw(edit frame, app) } else { ask_for_room(edit frame) }
+      if palette is :ansi16 { ink.adapt_to_16_colors(edit frame) }
+    })
   })
 }
 
-fn show_game(edit app: App) {
+fn play(edit app: App) {
   ui.intercept_keys(_ => {
     app.notice.clear()
     false
@@ -43,7 +45,6 @@ fn show_game(edit app: App) {
 
   if app.card is some(card) { handle_card_keys(edit app, card) } else { handle_keys(edit app) }
   if app.is_playing() and ui.every("days", app.pace.beat) { app.beat() }
-  ui.canvas((edit frame) => draw(edit frame, app))
 }
 
 fn is_typed(char: Char) -> Bool { ui.is_pressed(:char(char)) }

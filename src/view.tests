@@ -1,5 +1,4 @@
 // A Session runs the view with no terminal.
-import colors { ColorSupport }
 import extra/tui { Color }
 import ./atlas { Stop }
 import ./calendar { Date, Day, term_years, year_days }
@@ -22,10 +21,14 @@ pub fn Player.on_globe(seed: u32, protected: [Stop] = []) -> Player {
   player
 }
 
+fn Player.frame(edit self, palette: ColorSupport = :true_color) -> Frame {
+  @session.render((edit provider) => with ui.View = edit provider { show(edit @app, palette) })
+}
+
 // Types these keys, and returns the text on the screen.
 pub fn Player.press(edit self, keys: Str) -> Text {
   @session.send_keys(keys)
-  @session.render((edit provider) => with ui.View = edit provider { show(edit @app) }).text()
+  @frame().text()
 }
 
 // Lets the timer beat so many times, and returns the text on the screen.
@@ -606,8 +609,7 @@ test "over any page at any size, a card has its rows to itself, and leaves the h
 
 // The color of the first words on the screen that include this text.
 fn Player.color_of(edit self, text: Str) -> Color? {
-  frame = @session.render((edit provider) => with ui.View = edit provider { show(edit @app) })
-  frame.runs().flat_map(row => row).first_where(run => run.text.contains(text))?.style.color
+  @frame().runs().flat_map(row => row).first_where(run => run.text.contains(text))?.style.color
 }
 
 test "the verdict is green where the chain has held, orange where it's frayed, and red for worse" {
@@ -756,7 +758,7 @@ test "at any height the chart is centered, and its caution is by its legend" {
 
 // What can't be read on the screen, once a terminal with this palette has drawn it.
 fn Player.illegible(edit self, palette: ColorSupport) -> List<tui.Run> {
-  frame = @session.render((edit provider) => with ui.View = edit provider { show(edit @app) })
+  frame = @frame(palette)
   var display = tui.Display.new(tui.Modes { palette })
   screen = ink.played(display.draw(frame).bytes, frame.columns, frame.rows)
   ink.writing_on(screen).filter(
@@ -811,4 +813,24 @@ test "in every season, the globe's letters, birds and winds can be read on whate
       expect player.illegible(palette) == []
     }
   }
+}
+
+test "16 colors change no text, and the chosen row still stands out" {
+  var player = Player.on_globe(21)
+  page = each(Page.all)
+  screen = player.press("{Int(page) + 1}")
+  frame = player.frame(:ansi16)
+  expect frame.text() == screen
+  for runs in frame.runs()[header_rows..23] {
+    if runs.first() is some(first) {
+      expect (first.style.background == ink.band) == first.text.contains("›")
+    }
+  }
+}
+
+test "with 256 colors or more, the small print keeps its own grays" {
+  var player = Player()
+  runs = player.frame(each(:ansi256, :true_color)).runs()[1]
+  expect runs.map(run => run.style.color).has(ink.gray)
+  expect runs.map(run => run.style.color).has(ink.slate)
 }
