@@ -54,3 +54,38 @@ test "the page gives the days that a flock really leaves its homes" {
       .contains("the south on {left[0]}, and the north on {left[1]}.")
   }
 }
+
+// Lilac's row of the page, with single spaces, on each of these days of a year with no reserves.
+fn lilac_rows(seed: u32, year: Size, first: Str, last: Str) -> List<Text> {
+  var world = World(seed), rows = List<Text>()
+  while world.date.year != year or calendar.day_text(world.date.day) != first { world.live_day() }
+  loop {
+    var frame = ink.blank(80, 18)
+    draw(edit frame, world, 0)
+    rows.push(frame.text().lines()[7].words().list().join(" "))
+    if calendar.day_text(world.date.day) == last { return rows }
+    world.live_day()
+  }
+}
+
+test "a flock that loses fat while it waits isn't said to be putting it on" {
+  rows = lilac_rows(79, 10, "3 May", "7 Jun")
+  expect rows.all(row => row.starts_with("Lilac "))
+  expect rows.filter_map(row => "{try row.cut_text(" at Bramble Bank, ").1}")
+    == List<Text>.filled(1, "putting on fat")
+      + List<Text>.filled(28, "trying in vain to put on fat")
+      + List<Text>.filled(2, "too thin to fly on")
+      + List<Text>.filled(1, "trying in vain to put on fat")
+      + List<Text>.filled(2, "putting on fat")
+  expect rows[31].contains(" 21 g at") and rows[32].contains(" 21 g at")
+  expect rows.size == 35 and rows[34].contains(" 22 g ▲ Aurora Cape")
+}
+
+test "a full flock that waits isn't said to be putting on fat, and its reason isn't cut off" {
+  rows = lilac_rows(143, 14, "6 Sep", "24 Sep")
+  expect rows.filter_map(row => "{try row.cut_text(" at Halcyon Deep, ").1}")
+    == List<Text>.filled(1, "putting on fat")
+      + List<Text>.filled(1, "in no hurry")
+      + List<Text>.filled(16, "full, but wary of a long flight")
+      + List<Text>.filled(1, "in no hurry")
+}
