@@ -153,6 +153,14 @@ pub fn Flock.live_day(
     }
   }
 
+  // What it's said to be waiting for agrees with what the day did to its fat.
+  claim if @activity is :resting(stay) {
+    match stay.reason {
+      :fattening => old @fat < @fat < max_fat
+      else => true
+    }
+  }
+
   // It never leaves a home before its day in the calendar.
   claim if @activity is :flying(_) and old @activity is :resting(stay) {
     (stay.stop != :nether or 60 <= around.date.day - @lag < 225)

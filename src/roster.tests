@@ -89,3 +89,24 @@ test "a full flock that waits isn't said to be putting on fat, and its reason is
       + List<Text>.filled(16, "full, but wary of a long flight")
       + List<Text>.filled(1, "in no hurry")
 }
+
+test "whatever the page says of a waiting flock's fat is true of its latest day" (
+  seed: u32,
+  protected: Stop,
+) {
+  set_time_limit(120s)
+  var world = World(seed)
+  world.toggle_reserve(protected)
+  for _ in 0..15 * year_days {
+    had = world.flocks.map(flock => flock.fat)
+    world.live_day()
+    for at, flock in world.flocks {
+      if flock.birds == 0 { continue }
+      words = doing(flock)
+      (is_full, has_gained) = (flock.fat == 6000, flock.fat > had[at])
+      if words.ends_with("full, but wary of a long flight") { expect is_full }
+      if words.ends_with("putting on fat") { expect has_gained and not is_full }
+      if words.ends_with("trying in vain to put on fat") { expect not has_gained and not is_full }
+    }
+  }
+}
