@@ -27,6 +27,7 @@
 - Flocks turn north on 1 March and south on 16 August, each up to six days sooner or later. One that's still on its way turns around, after finishing any flight that it's on. One with too little fat to reach any stop stays until it has enough, or the wind eases.
 - A flock only flies toward its goal. It sees about as far as the next stops along. It remembers the stops that it has fed at, separately for each season, and forgets one that it hasn't used for over four years. Its latest stay counts for as much as all the earlier ones. In year 0 it knows some from its parents.
 - A flock expects the wind where it is to hold all the way. If the wind turns and its fat runs out, it flies on, and loses 7% of its birds a day.
+- Of a flock that waits for more fat, page 4 says the first of these that fits: "full, but wary of a long flight" if it has all 60 g, "putting on fat" if its fat rose on the latest day lived, however little, and otherwise "trying in vain to put on fat".
 - Birds with under 10 g of fat at a stop begin to starve. About a tenth of all birds die of age each year.
 - Chicks are fed at Aurora Cape through June and July, and are counted when they fledge on 1 August. A flock that's late or thin raises fewer. The census is taken at New Year.
 - Flocks don't split or merge, and one that dies out is gone.

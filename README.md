@@ -39,6 +39,8 @@ The report stars the three stops where most birds landed late, leaving out the f
 
 A flock can cross two or three bands of stops on a full load of fat, so reserves do most when they're spread along the route, at stops that many birds use.
 
+A flock can misjudge a stop, and lose fat while it waits there. It goes by the morning's fishing, but other flocks may eat first. Page 4 then says that it's "trying in vain to put on fat".
+
 Four stops tend to waste a reserve, and pages 1 to 3 and 6 show a caution when you choose one. A reserve at Bramble Bank can draw southbound flocks into a headwind, one at Lantern Rock can do that to northbound flocks, and one at a summer home seldom helps. These are the terns that were left on average, on globes 1 to 60, with a single reserve kept for the whole term:
 
 | Reserve | Terns left |
@@ -57,6 +59,7 @@ These rules are proved of the game's workings. That each key does its job, and t
 - A flock sets off only for a stop that it remembers or can see, and only if its fat would last the distance in the wind where it is. It sets off only the way that its calendar says, and lands only at the stop that it chose, no sooner than the wind allows. When it looks for a stop ahead, it finds one if any meets those conditions. If the stop is in sight, it expects the fishing that's really there that morning, and otherwise what it remembers. No bird dies of running out of fat over the sea unless the wind turns out worse than its flock expected.
 - A flock gains a memory only of a stop where it has been resting, as it leaves, and for that season only. It forgets one only at New Year, more than four years after it last left that stop in that season. What it knows from its parents in year 0 is only tested.
 - Each day, all the flocks at a stop together eat no more than it held that morning, and it keeps what they don't eat. What they eat pays exactly for their upkeep, their change in fat and their chicks' meals, except that birds with no fat left go short. A flock stops eating only when it's full, can catch no more or has emptied the stop. It gains nothing in flight, and no more chicks fledge than were fed.
+- A flock that waits for more fat counts as full only with all that it can carry. Short of that, it counts as putting on fat only if its fat rose on the latest day lived, and as trying in vain only if it didn't. Page 4's words for the three are only tested.
 - Every finished year has a census, which equals the last plus chicks minus losses. On every day, the last census plus the year's chicks minus its losses is the number of birds in the flocks. The chicks and losses are just those that the flocks had, and a census is never changed afterward.
 - Every finished year has a report, which is never changed afterward. Its Starved figures add up to that year's census losses to hunger, and its At sea figures to the losses at sea. A stop's crossings add up to its At sea. Which stop a death is put at, and summing the crossings that don't fit on the screen, are only tested.
 - No star goes to one of the four cautioned stops, or to one where no bird landed. Of the other stops, the three with the most late birds get one, or all of them if there are fewer than three. Ties go to the most landed, and then to the first in order. The stars depend only on that year's report, so they never change. Counting the landed and late birds is only tested.

@@ -203,15 +203,36 @@ test "fat, the wind and the date decide whether a flock lingers" {
   }
 
   next = Prospect { stop: :halcyon, is_seen: true, catch_rate: 500, cost: 1900 }
-  expect reason_to_linger(ready, next, 6) is none
-  expect reason_to_linger(ready, next, 0) == :ahead_of_calendar
-  expect reason_to_linger(Outlook { ..ready, fat: 4000 }, next, 6) == :fattening
-  expect reason_to_linger(Outlook { ..ready, fat: 4000 }, next, 20) is none
-  expect reason_to_linger(Outlook { ..ready, fat: 2000 }, next, 20) == :fattening
-  expect reason_to_linger(Outlook { ..ready, tailwind: -10 }, next, 6) == :awaiting_wind
-  expect reason_to_linger(Outlook { ..ready, tailwind: -10 }, next, 20) is none
-  expect reason_to_linger(Outlook { ..ready, fat: 2000, catches: [100; stop_count] }, next, 0)
+  expect reason_to_linger(ready, next, 6, true) is none
+  expect reason_to_linger(ready, next, 0, true) == :ahead_of_calendar
+  expect reason_to_linger(Outlook { ..ready, fat: 4000 }, next, 6, true) == :fattening
+  expect reason_to_linger(Outlook { ..ready, fat: 4000 }, next, 20, true) is none
+  expect reason_to_linger(Outlook { ..ready, fat: 2000 }, next, 20, true) == :fattening
+  expect reason_to_linger(Outlook { ..ready, tailwind: -10 }, next, 6, true) == :awaiting_wind
+  expect reason_to_linger(Outlook { ..ready, tailwind: -10 }, next, 20, true) is none
+  expect reason_to_linger(Outlook { ..ready, fat: 2000, catches: [100; stop_count] }, next, 0, true)
     is none
+}
+
+test "a flock that waits for fat is full, gaining or trying in vain, and waits just the same" {
+  (fat, has_gained, reason): (Fat, Bool, Reason) = each(
+    (max_fat, true, :full_but_wary),
+    (max_fat, false, :full_but_wary),
+    (max_fat - 1, true, :fattening),
+    (max_fat - 1, false, :failing_to_fatten),
+  )
+  outlook = Outlook {
+    here: :jade,
+    heading: :north,
+    fat,
+    memory: [none; stop_count],
+    tailwind: 0,
+    catches: [500; stop_count],
+  }
+
+  far = Prospect { stop: :drift, is_seen: false, catch_rate: 500, cost: 4940 }
+  expect reason_to_linger(outlook, far, 29, has_gained) == reason
+  expect reason_to_linger(outlook, far, 30, has_gained) is none
 }
 
 // Northbound, no stop has a worse prevailing wind than Lantern Rock.

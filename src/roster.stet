@@ -53,7 +53,9 @@ fn doing(flock: Flock) -> Text {
 table reason_text(reason: Reason) -> Str {
   :just_landed       => "just landed"
   :summering         => "staying for the summer"
+  :full_but_wary     => "full, but wary of a long flight"
   :fattening         => "putting on fat"
+  :failing_to_fatten => "trying in vain to put on fat"
   :ahead_of_calendar => "in no hurry"
   :awaiting_wind     => "waiting out a headwind"
   :nothing_in_reach  => "too thin to fly on"
