@@ -302,3 +302,74 @@ test "the line doesn't blame a journey for a flock that has been stranded since 
   diary.live(years * year_days + day)
   expect diary.hidden_breaks() == []
 }
+
+// The year of the latest journey that has brought birds here, or is 60 days overdue. A journey is
+// over by the New Year after it, whatever became of it.
+fn Diary.latest_journey(self, stop: Stop, heading: Heading) -> Size {
+  today = @world.date
+  has_come = @visits.last_where(visit => visit.stop == stop and visit.heading == heading)
+      is some(visit)
+    and visit.landed.year == today.year
+    and (heading is :north or visit.landed.day >= 180)
+  if has_come or today.day - heading.due_day(stop) >= 60 { today.year } else { today.year - 1 }
+}
+
+test "on every day, each line and each ~ goes by the peak of the latest journey, and names its year" (
+  seed: u32,
+  protected: [Stop; 3],
+  years: Years,
+) {
+  set_time_limit(120s)
+  var diary = Diary(seed, protected)
+  diary.live(Int(years) * year_days)
+  for _ in 0..year_days {
+    var frame = ink.blank(80, 18)
+    draw(edit frame, diary.world, :aurora)
+    rows = frame.text().lines().map(row => row.pad_end(80).char_list())
+    for stop in Stop.all {
+      for heading in Heading.all.filter(heading => heading.calls_at(stop)) {
+        year = diary.latest_journey(stop, heading)
+        peak = diary.world.atlas.peak_day(stop, heading, year)
+        line = text_of(describe_passage(diary.world, stop, heading))
+        expect line.contains("Peak {day_text(peak)}.")
+        if line.contains(" landed ") {
+          expect line.contains(" it in year {year}: ")
+        } else {
+          expect line.ends_with("No {heading.name}bound birds came in year {year}.")
+          expect rows[1 + Int(stop)][64 + 7 * Int(heading)..][..7]
+            == "~{heading.due_day(stop) - peak}".pad_start(7).char_list()
+        }
+      }
+    }
+
+    diary.live(1)
+  }
+}
+
+// The day of the year that a line gives for its peak.
+fn peak_in(line: Str) -> Int {
+  words = line.words().list()
+  day = words[2].to_int() else panic("{line} has no day")
+  month = months.find(words[3].trim_suffix(".")) else panic("{line} has no month")
+  30 * month + day - 1
+}
+
+test "the date that's shown for a peak never moves later from one day to the next" (
+  seed: u32,
+  years: Years,
+) {
+  set_time_limit(120s)
+  var world = World(seed), shown = Map<(Stop, Heading), Int>()
+  for _ in 0..Int(years) * year_days - 1 { world.live_day() }
+  for _ in 0..2 * year_days {
+    for stop in Stop.all {
+      for heading in Heading.all.filter(heading => heading.calls_at(stop)) {
+        peak = peak_in(text_of(describe_passage(world, stop, heading)))
+        if shown.get((stop, heading)) is some(yesterday) { expect peak <= yesterday }
+        shown[(stop, heading)] = peak
+      }
+    }
+
+    world.live_day()
+  }
+}
