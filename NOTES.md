@@ -17,6 +17,7 @@
 11. s changes nothing but the reserves and the bottom row, and pressing it twice on the same day leaves the game as pressing it once does.
 12. A game played with s has the same census as one where the same reserves were set with Enter.
 13. With 16 colors, 256 or more, no letter, figure or arrow is drawn in the color of its own background.
+14. The peak date that's shown for a stop and a direction never moves later from one day to the next.
 
 ## Other rules that a player would notice
 - A year has twelve months of 30 days. Year 0 is lived before the game opens, with no reserves, so the charts start full. If the terns declined in it, it's lived again with other weather.
@@ -33,7 +34,7 @@
 - Flocks don't split or merge, and one that dies out is gone.
 - The chart judges a landing by its flock's whole stay: the fishing is averaged over every day that each bird ended there, and graded as for the line below. While the flock is still there it goes by the days so far, and once the flock has left or died out it never changes. The arrow stays on the day of landing.
 - Where landings share a cell, the chart draws the one with the worst grade (poor, then thin, then good), and of those with the same grade the latest.
-- The chart's arrows cover the last twelve months, but its figures and the lines below it are about the latest journey. That's last year's until birds land, or are 60 days overdue. A whole stay counts with the journey in which the flock landed, even if it's stranded there into the next.
+- The chart's arrows cover the last twelve months, but its figures and the lines below it are about the latest journey. That's last year's until birds land, or are 60 days overdue. A ~ figure goes by that journey's peak too, and its line names the year, as in "No southbound birds came in year 10." A whole stay counts with the journey in which the flock landed, even if it's stranded there into the next.
 - The chart is centered in the page's height. Its caution goes just below its legend, or over the legend if there's no room below. The chart's two figures always have a space between them.
 - The report goes by the calendar year, with both directions together. A landing counts in the year of its day, with the birds that were alive at the end of that day. It's late from 10 days after its own journey's peak date, which for southbound birds early in the year is last year's. It's hungry if its stay was thin or poor, as for the arrows, going by its days up to New Year.
 - A death counts in the year when it happened. Birds that run out of fat count with the stop that they left, even on the day of landing. Birds that starve on that day count with the stop where they landed.

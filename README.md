@@ -29,7 +29,7 @@ It needs a terminal of at least 80 by 24, and uses more room if there is any. In
 | Page | What it shows |
 |-|-|
 | 1 Globe | The flocks, blooms and winds today, beside a small chart |
-| 2 Chart | Arrivals against blooms at every stop, over the last twelve months. Hollow arrows (△▽) are flocks that had thin or poor fishing over their whole stay, which is where the chain is coming apart. The figures are how many days after (+) or before (-) the peak the birds landed. With a ~, none came, and the figure is for when they were due |
+| 2 Chart | Arrivals against blooms at every stop, over the last twelve months. Hollow arrows (△▽) are flocks that had thin or poor fishing over their whole stay, which is where the chain is coming apart. The figures are how many days after (+) or before (-) the peak the birds landed, on the latest journey. With a ~, none came, and the figure is for when they were due |
 | 3 Trend | One stop's bloom and arrivals, year by year |
 | 4 Flocks | Each flock's fat, what it's doing and why, and the stops that it remembers |
 | 5 Census | Each year's count, and the chicks and losses of as many recent years as fit |

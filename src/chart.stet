@@ -142,6 +142,11 @@ fn bloom_color(height: Int) -> Color {
   :rgb(u8(22 + 7 * height), u8(72 + 17 * height), u8(76 + 10 * height))
 }
 
+// The peak that a stop's figure and its line go by, whether or not any birds came.
+fn latest_peak(world: World, stop: Stop, heading: Heading) -> Int {
+  world.atlas.peak_day(stop, heading, world.survey.latest_year(stop, heading, world.date))
+}
+
 // How late the birds were for a bloom. If none came, it's how late their timetable would make them.
 fn lateness(
   world: World,
@@ -153,7 +158,7 @@ fn lateness(
 ) -> Run {
   width = if layout.is_wide { 7 } else { 4 }
   came = passage else {
-    days = heading.due_day(stop) - world.atlas.peak_day(stop, heading, world.date.year)
+    days = heading.due_day(stop) - latest_peak(world, stop, heading)
     return ink.run("~{days}".pad_start(width), ink.slate, background)
   }
 
@@ -191,16 +196,18 @@ pub fn describe_protection(world: World, stop: Stop) -> List<Run> {
 }
 
 fn describe_passage(world: World, stop: Stop, heading: Heading) -> List<Run> {
-  passage = world.survey.latest(stop, heading, world.date)
-  peak = world.atlas.peak_day(stop, heading, passage?.year else world.date.year)
+  year = world.survey.latest_year(stop, heading, world.date)
+  peak = latest_peak(world, stop, heading)
   opening = ink.run("{ink.arrow(heading)} Peak {day_text(peak)}. ", ink.gray)
-  came = passage else return [opening, ink.run("No {heading.name}bound birds came.", ink.gray)]
+  came = world.survey.passage(stop, heading, year)
+    else return [opening, ink.run("No {heading.name}bound birds came in year {year}.", ink.gray)]
+
   fare = ink.fare(came.catch_rate)
   gap = came.days_late.abs().with_noun("day", "days")
   side = if came.days_late < 0 { "before" } else { "after" }
   [
     opening,
-    ink.run("{came.birds.with_commas()} landed {gap} {side} it in year {came.year}: ", ink.gray),
+    ink.run("{came.birds.with_commas()} landed {gap} {side} it in year {year}: ", ink.gray),
     ink.run("{fare.name} fishing.", fare.color),
   ]
 }

@@ -73,7 +73,8 @@ test "where no birds came, the chart says how far the bloom has moved from their
   layout = Layout(ink.blank(80, 18))
   for stop in Stop.all.filter(stop => not stop.is_home()) {
     for heading in Heading.all {
-      days = heading.due_day(stop) - richest_day(world, stop, heading, world.date.year)
+      year = world.survey.latest_year(stop, heading, world.date)
+      days = heading.due_day(stop) - richest_day(world, stop, heading, year)
       expect lateness(world, stop, heading, none, layout, ink.night).text.trim() == "~{days}"
     }
   }
@@ -115,7 +116,7 @@ test "the date that's shown for a peak is when most food grows, and it never get
     for _ in 0..year_days { world.live_day() }
     for stop in Stop.all {
       for heading in Heading.all.filter(heading => heading.calls_at(stop)) {
-        year = world.survey.latest(stop, heading, world.date)?.year else world.date.year
+        year = world.date.year - 1  // It's New Year, so the latest journey is last year's.
         peak = richest_day(world, stop, heading, year)
         expect text_of(describe_passage(world, stop, heading)).contains("Peak {day_text(peak)}.")
         expect peak <= richest_day(world, stop, heading, year - 1)

@@ -111,9 +111,14 @@ pub fn Survey.passage(self, stop: Stop, heading: Heading, year: Int) -> Passage?
   }
 }
 
-// This year's passage, or last year's while the birds may still be on their way.
+// The year of the latest journey. That's last year until this year's birds land, or are overdue.
+pub fn Survey.latest_year(self, stop: Stop, heading: Heading, today: Date) -> Int {
+  has_come = @passage(stop, heading, today.year) is not none
+  is_overdue = today.day >= heading.due_day(stop) + 60
+  if has_come or is_overdue { today.year } else { today.year - 1 }
+}
+
+// The latest journey's passage, or none if it brought no birds here.
 pub fn Survey.latest(self, stop: Stop, heading: Heading, today: Date) -> Passage? {
-  if @passage(stop, heading, today.year) is some(passage) { return passage }
-  may_still_come = today.day < heading.due_day(stop) + 60
-  if may_still_come { @passage(stop, heading, today.year - 1) } else { none }
+  @passage(stop, heading, @latest_year(stop, heading, today))
 }
