@@ -17,7 +17,7 @@
 11. s changes nothing but the reserves and the bottom row, and pressing it twice on the same day leaves the game as pressing it once does.
 12. A game played with s has the same census as one where the same reserves were set with Enter.
 13. With 16 colors, 256 or more, no letter, figure or arrow is drawn in the color of its own background.
-14. The peak date that's shown for a stop and a direction never moves later from one day to the next.
+14. The peak date that's shown for a stop and a direction never moves later from one day to the next. Long after the term, a peak can move back past New Year, from 1 Jan to 30 Dec.
 
 ## Other rules that a player would notice
 - A year has twelve months of 30 days. Year 0 is lived before the game opens, with no reserves, so the charts start full. If the terns declined in it, it's lived again with other weather.

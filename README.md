@@ -66,7 +66,7 @@ These rules are proved of the game's workings. That each key does its job, and t
 - No more than three stops are protected at once. A spare reserve can always be placed, and placing or lifting one changes no other stop's protection. A new reserve can be lifted on the day that it's placed. After that it stays until New Year, and from then on it can be lifted on any day. Lifting it makes it spare again. A night's protection never leaves a stop with less food than that night would have without it. That says nothing of a whole season, in which a reserve can draw more birds.
 - Moving the reserves to a year's stars leaves them on exactly those stops, unless one that has no star must stay until New Year. That one stays, and the others go to the best stars first. A starred reserve is left as it is, and a year with no star moves none. The move changes nothing else but the bottom row, and does nothing on pages 1 to 5. Making it again on the same day moves no reserve. That the census is the same as with Enter is only tested.
 - A flock never leaves a summer home before its day in the calendar, which never changes. From that day on it stays only while no stop is in reach.
-- Every bloom peaks earlier each year, by a tenth of a day or more. Its food comes earlier with it: more grows than last year on each of the ten days before the new peak, and less on each of the ten after the old one. A peak's date is rounded to a day, and no day of that year grows more food at that stop. From year to year that date often stays the same, but it never gets later, and it gets earlier in any ten years. Which year's peak a page shows isn't proved.
+- Every bloom peaks earlier each year, by a tenth of a day or more. Its food comes earlier with it: more grows than last year on each of the ten days before the new peak, and less on each of the ten after the old one. A peak's date is rounded to a day, and no day of that year grows more food at that stop. From year to year that date often stays the same, but it never gets later, and it gets earlier in any ten years. The peak that a stop's line and its ~ figure go by never moves later from one day to the next. That it's the latest journey's, and that the line prints it, are only tested.
 - Where landings share a cell of the chart, it picks one with the worst fishing: poor, then thin, then good. Averaging and grading a stay, breaking a tie and drawing the arrow are only tested.
 
 ## What's only tested

@@ -147,6 +147,15 @@ fn latest_peak(world: World, stop: Stop, heading: Heading) -> Int {
   world.atlas.peak_day(stop, heading, world.survey.latest_year(stop, heading, world.date))
 }
 
+// Lives a day, after which the date that's shown for a peak is the same or earlier.
+pub fn peak_never_moves_later(edit world: World, stop: Stop, heading: Heading) -> Bool {
+  claim result
+
+  shown = latest_peak(world, stop, heading)
+  world.live_day()
+  latest_peak(world, stop, heading) <= shown
+}
+
 // How late the birds were for a bloom. If none came, it's how late their timetable would make them.
 fn lateness(
   world: World,

@@ -52,6 +52,15 @@ pub fn Survey.observe(
   flocks: [Flock],
   catches: [Catch; stop_count],
 ) {
+  // Birds that have landed on a journey stay in its records.
+  claim every stop: Stop {
+    every heading: Heading {
+      if (old self).has_landings(stop, heading, date.year) {
+        @has_landings(stop, heading, date.year)
+      }
+    }
+  }
+
   @tallies.grow_to(date.year + 1, [[Tally {}; stop_count]; 2])
 
   // The landings are in order of time, so those of a year ago today come first.
@@ -99,6 +108,10 @@ fn journey_year(today: Date, heading: Heading, days_stayed: Size) -> Size? {
   Size.of(today.year + (today.day - days_stayed - first_day).floor_div(year_days))
 }
 
+fn Survey.has_landings(self, stop: Stop, heading: Heading, year: Size) -> Bool {
+  year < @tallies.size and @tallies[year][Int(heading)][Int(stop)].birds > 0
+}
+
 // Returns none if no bird landed.
 pub fn Survey.passage(self, stop: Stop, heading: Heading, year: Int) -> Passage? {
   tally = (try @tallies.get(year))[Int(heading)][Int(stop)]
@@ -113,9 +126,8 @@ pub fn Survey.passage(self, stop: Stop, heading: Heading, year: Int) -> Passage?
 
 // The year of the latest journey. That's last year until this year's birds land, or are overdue.
 pub fn Survey.latest_year(self, stop: Stop, heading: Heading, today: Date) -> Int {
-  has_come = @passage(stop, heading, today.year) is not none
   is_overdue = today.day >= heading.due_day(stop) + 60
-  if has_come or is_overdue { today.year } else { today.year - 1 }
+  if @has_landings(stop, heading, today.year) or is_overdue { today.year } else { today.year - 1 }
 }
 
 // The latest journey's passage, or none if it brought no birds here.

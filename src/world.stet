@@ -1,6 +1,6 @@
 // The whole simulation, a day at a time.
 import random
-import ./atlas { Atlas, Stop, per_stop, stop_count }
+import ./atlas { Atlas, Heading, Stop, per_stop, stop_count }
 import ./calendar { Date, year_days }
 import ./census { Ledger }
 import ./flock { Flock, Surroundings, food_used, keeps_rules, least_eaten }
@@ -137,6 +137,14 @@ pub fn World.live_day(edit self) {
   claim Ledger.record.calls.size == Flock.live_day.calls.size
   claim @ledger.founders == old @ledger.founders and (old @ledger.years).is_prefix_of(@ledger.years)
   claim (old @logbook.reports).is_prefix_of(@logbook.reports)
+
+  // The charts never go back to an earlier journey.
+  claim every stop: Stop {
+    every heading: Heading {
+      @survey.latest_year(stop, heading, @date)
+        >= (old @survey).latest_year(stop, heading, old @date)
+    }
+  }
 
   @wind.pass_day()
   for stop in Stop.all {
