@@ -883,3 +883,20 @@ test "a journey's peak stays put when its first birds land after New Year" {
   expect peak_lines(player.press(""))[1]
     == "▼ Peak 3 Oct. 210 landed 89 days after it in year 12: poor fishing."
 }
+
+test "the verdict doesn't round up a share that falls just short, or round down the last tern" {
+  set_time_limit(120s)
+  frayed = "The chain is frayed, but it still reaches from pole to pole."
+  apart = "The chain has come apart. A few terns still make the journey."
+  (seed, keys, counts, words, color): (u32, Str, List<Text>, Str, Color) = each(
+    (54, "sn", ["3,872", "3,848"], "The chain has held.", ink.green),
+    (96, "sn", ["4,074", "3,050"], frayed, ink.orange),
+    (21, "sn", ["3,965", "1,588"], frayed, ink.orange),
+    (39, "n", ["3,845", "1,526"], apart, ink.red),
+    (8, "n", ["3,919", "1"], apart, ink.red),
+  )
+  var player = Player.on_globe(seed)
+  lines = verdict_on(player.press("6" + keys.repeat(25)))
+  expect lines[1..3].map(line => "{line.cut_last(' ').1 else ""}") == counts
+  expect lines[0] == words and player.color_of(words) == color
+}
