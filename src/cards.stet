@@ -43,19 +43,35 @@ pub fn help() -> List<List<Run>> {
   ]
 }
 
-// `percent` compares the terns that are left with those at the start of the term.
-table judgment(percent: Int) -> (Color, Str) {
-  0       => (ink.red, "The last tern has gone.")
-  1..=39  => (ink.red, "The chain has come apart. A few terns still make the journey.")
-  40..=74 => (ink.orange, "The chain is frayed, but it still reaches from pole to pole.")
-  75..=99 => (ink.green, "The chain has held.")
-  else    => (ink.green, "The chain has held, and the terns are thriving.")
+table Fate | color: Color | words: Str {
+  gone     | ink.red      | "The last tern has gone."
+  apart    | ink.red      | "The chain has come apart. A few terns still make the journey."
+  frayed   | ink.orange   | "The chain is frayed, but it still reaches from pole to pole."
+  held     | ink.green    | "The chain has held."
+  thriving | ink.green    | "The chain has held, and the terns are thriving."
+}
+
+// Compares the terns that are left with those at the start of the term.
+fn judge(birds: Size, at_start: Size) -> Fate {
+  require at_start > 0
+  claim (result is :gone) == (birds == 0)
+  claim (result is :frayed | :held | :thriving) == (5 * birds >= 2 * at_start)
+  claim (result is :held | :thriving) == (4 * birds >= 3 * at_start)
+  claim (result is :thriving) == (birds >= at_start)
+
+  match (100 * birds).ceil_div(at_start) {
+    0 => :gone
+    1..=39 => :apart
+    40..=74 => :frayed
+    75..=99 => :held
+    else => :thriving
+  }
 }
 
 pub fn verdict(given: Verdict) -> List<List<Run>> {
-  (color, words) = judgment((100 * given.birds).ceil_div(given.at_start))
+  fate = judge(given.birds, given.at_start)
   [
-    heading(words, color),
+    heading(fate.words, fate.color),
     [],
     count("Terns when you began", given.at_start),
     count("Terns on {day_text(given.date.day)} of year {given.date.year}", given.birds),
@@ -85,14 +101,4 @@ pub fn draw(edit frame: Frame, lines: [List<Run>]) {
 
 test "every line of the help fits on its card" {
   expect help().all(runs => runs.sum(run => run.text.char_count()) <= card_columns - 2)
-}
-
-test judgment {
-  0   => (ink.red, "The last tern has gone.")
-  39  => (ink.red, "The chain has come apart. A few terns still make the journey.")
-  40  => (ink.orange, "The chain is frayed, but it still reaches from pole to pole.")
-  74  => (ink.orange, "The chain is frayed, but it still reaches from pole to pole.")
-  75  => (ink.green, "The chain has held.")
-  99  => (ink.green, "The chain has held.")
-  100 => (ink.green, "The chain has held, and the terns are thriving.")
 }

@@ -23,3 +23,20 @@ test "whatever is left of the terns, the verdict's color agrees with its words" 
       }
   }
 }
+
+// The color and words of the verdict, if so many terns are left of a hundred.
+fn judgment(birds: Size) -> (Color, Text) {
+  date = Date { year: 26, day: 0 }
+  judged = verdict(Verdict { date, at_start: 100, birds, unprotected_birds: 0 })[0][0]
+  (judged.style.color, judged.text)
+}
+
+test judgment {
+  0   => (ink.red, "The last tern has gone.")
+  39  => (ink.red, "The chain has come apart. A few terns still make the journey.")
+  40  => (ink.orange, "The chain is frayed, but it still reaches from pole to pole.")
+  74  => (ink.orange, "The chain is frayed, but it still reaches from pole to pole.")
+  75  => (ink.green, "The chain has held.")
+  99  => (ink.green, "The chain has held.")
+  100 => (ink.green, "The chain has held, and the terns are thriving.")
+}
