@@ -47,7 +47,7 @@
 - A running game pauses on each 1 January, before that day is lived, and turns to the report, unless a verdict is due. The next Space that runs it goes back to the page that was showing, unless the page has been turned since, by a key or by a verdict. n, s, 6, [ and ] don't turn it.
 - The row of pages shortens "globe no. 21" to "globe 21" or "#21" when it needs the room, and always has every digit.
 - A refusal stays on the bottom row until the next key, New Year or the verdict.
-- The verdict comes after year 25, or when the last tern dies. It goes by the terns that are left, as a percentage of those at the start, rounded up: the chain is frayed from 40, has held from 75, and the terns thrive from 100. It's green where the chain has held, orange where it's frayed, and red for worse. Play can go on after it. Nothing is saved.
+- The verdict comes after year 25, or when the last tern dies. It goes by the terns that are left, as an exact share of those at the start: the chain is frayed from 40%, has held from 75%, and the terns thrive from 100%. It says that the last tern has gone only when none is left. It's green where the chain has held, orange where it's frayed, and red for worse. Play can go on after it. Nothing is saved.
 - With 16 colors, all writing is light, on black or blue. The two grays are both the terminal's plain white, and a mark on the globe, a bloom or a bar has blue behind it.
 - Nothing shows beside a card on the rows that it covers.
 - Enter, Esc and ? close either card. Space closes the help, and does nothing on the verdict.

@@ -68,6 +68,7 @@ These rules are proved of the game's workings. That each key does its job, and t
 - A flock never leaves a summer home before its day in the calendar, which never changes. From that day on it stays only while no stop is in reach.
 - Every bloom peaks earlier each year, by a tenth of a day or more. Its food comes earlier with it: more grows than last year on each of the ten days before the new peak, and less on each of the ten after the old one. A peak's date is rounded to a day, and no day of that year grows more food at that stop. From year to year that date often stays the same, but it never gets later, and it gets earlier in any ten years. The peak that a stop's line and its ~ figure go by never moves later from one day to the next. That it's the latest journey's, and that the line prints it, are only tested.
 - Where landings share a cell of the chart, it picks one with the worst fishing: poor, then thin, then good. Averaging and grading a stay, breaking a tie and drawing the arrow are only tested.
+- The verdict goes by the exact share of the terns that's left: the chain is frayed from 40%, has held from 75%, and the terns thrive from 100%. The last tern has gone just when none is left. Taking the two counts, and each verdict's words and color, are only tested.
 
 ## What's only tested
 Which of the possible stops a flock prefers, when it moves on, how good it remembers the fishing to be, and how many birds hatch and die. How much a bird can catch from a stock, and how fast the blooms move. That a reserve makes a bloom linger, and that good reserves save terns, as following the stars does, which holds over several globes but not on every one. That a globe's yearly counts stay the same from one version to the next, which is checked on three globes. The globe's distances, and which stops they put in sight. What the survey makes of each day, that a line which tells of hunger has a hollow arrow in its row, the report's counts of landed, late and hungry birds and its marks for reserves, that a key protects the chosen stop, that a running game pauses at New Year, that all writing can be read in 16 colors, 256 or more, and everything on the screen. Overflow and indexes that the compiler couldn't prove safe are checked at run time.

@@ -59,9 +59,11 @@ fn judge(birds: Size, at_start: Size) -> Fate {
   claim (result is :held | :thriving) == (4 * birds >= 3 * at_start)
   claim (result is :thriving) == (birds >= at_start)
 
-  match (100 * birds).ceil_div(at_start) {
-    0 => :gone
-    1..=39 => :apart
+  if birds == 0 { return :gone }
+
+  // Each mark is a whole percentage, so dropping the fraction never takes a share across one.
+  match 100 * birds / at_start {
+    0..=39 => :apart
     40..=74 => :frayed
     75..=99 => :held
     else => :thriving
