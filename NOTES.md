@@ -1,7 +1,7 @@
 # Notes
 
 ## Open questions about the spec
-- Should s lift a reserve that has to stay until New Year? Its ticket says that it works on any day and lifts each reserve with no star, but rule 5 keeps such a reserve, and Enter can't lift it either. For now rule 5 wins: s leaves that reserve, moves the others, and says which stayed. On 1 January every reserve is free to move, so it doesn't arise.
+None.
 
 ## Rules that must always hold
 1. A flock only sets off for a stop that it remembers or can see.
