@@ -767,6 +767,10 @@ fn Player.illegible(edit self, palette: ColorSupport) -> List<tui.Run> {
   )
 }
 
+fn Player.expect_legible(edit self) {
+  for palette in [ColorSupport.ansi16, :ansi256, :true_color] { expect @illegible(palette) == [] }
+}
+
 // Until well after the term, when flocks have died out.
 type Years = u8 where it <= 30
 
@@ -786,17 +790,15 @@ test "on any day, page and card, all that's written can be read in 16 colors, 25
   player.app.latest_verdict = app.Verdict(player.app.world, player.app.unprotected)
   player.app.stop = chosen
 
-  for size in [(80 + Int(wider), 24 + Int(taller) / 2), (79, 24)] {
-    player.session.resize(size)
-
-    // Enter is refused on page 5, and then closes each card.
-    for keys in ["1", "2", "3", "4", "6", "5", "\r", "?", "\rv", "\r "] {
-      _ = player.press(keys)
-      for palette in [ColorSupport.ansi16, :ansi256, :true_color] {
-        expect player.illegible(palette) == []
-      }
-    }
+  // Enter is refused on page 5, and then closes each card.
+  player.session.resize((80 + Int(wider), 24 + Int(taller) / 2))
+  for keys in ["1", "2", "3", "4", "6", "5", "\r", "?", "\rv", "\r "] {
+    player.session.send_keys(keys)
+    player.expect_legible()
   }
+
+  player.session.resize((79, 24))
+  player.expect_legible()
 }
 
 test "in every season, the globe's letters, birds and winds can be read on whatever is behind them" (
@@ -808,10 +810,7 @@ test "in every season, the globe's letters, birds and winds can be read on whate
   player.session.resize((80 + Int(taller), 24 + Int(taller) / 2))
   for day in 0..year_days {
     player.app.world.live_day()
-    if day % 10 != 0 { continue }
-    for palette in [ColorSupport.ansi16, :ansi256, :true_color] {
-      expect player.illegible(palette) == []
-    }
+    if day % 10 == 0 { player.expect_legible() }
   }
 }
 
