@@ -804,13 +804,14 @@ test "on any day, page and card, all that's written can be read in 16 colors, 25
 test "in every season, the globe's letters, birds and winds can be read on whatever is behind them" (
   seed: u32,
   taller: Extra,
+  first: Day,
 ) {
   set_time_limit(120s)
   var player = Player.on_globe(seed)
   player.session.resize((80 + Int(taller), 24 + Int(taller) / 2))
   for day in 0..year_days {
     player.app.world.live_day()
-    if day % 10 == 0 { player.expect_legible() }
+    if day % 45 == first % 45 { player.expect_legible() }
   }
 }
 
