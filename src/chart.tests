@@ -1,5 +1,6 @@
 import ./calendar { Date, Day }
 import ./food { bloom_growth }
+import ./testing/worlds { after_years, live_days, with_reserves }
 
 fn row_of(world: World, stop: Stop, size: (Int, Int)) -> Text {
   var frame = ink.blank(size.0, size.1)
@@ -21,8 +22,7 @@ test "a landing is drawn in its month" {
 }
 
 test "years later, a stop whose bloom has moved shows hungry birds, and how late they were" {
-  var world = World(1)
-  for _ in 0..20 * year_days { world.live_day() }
+  world = after_years(20, 1)
   broken = Stop.all.filter(
     stop => world.survey.latest(stop, :north, world.date) is some(passage)
       and ink.fare(passage.catch_rate) is :poor
@@ -37,8 +37,8 @@ test "years later, a stop whose bloom has moved shows hungry birds, and how late
 
 // Globe 1 in the autumn of year 12, when some blooms have left their birds behind.
 fn drifted_world() -> World {
-  var world = World(1)
-  for _ in 0..11 * year_days + 260 { world.live_day() }
+  var world = after_years(11, 1)
+  live_days(edit world, 260)
   world
 }
 
@@ -113,7 +113,7 @@ fn richest_day(world: World, stop: Stop, heading: Heading, year: Size) -> Int {
 test "the date that's shown for a peak is when most food grows, and it never gets later" {
   var world = World(each(1, 2))
   for _ in 0..8 {
-    for _ in 0..year_days { world.live_day() }
+    live_days(edit world, year_days)
     for stop in Stop.all {
       for heading in Heading.all.filter(heading => heading.calls_at(stop)) {
         year = world.date.year - 1  // It's New Year, so the latest journey is last year's.
@@ -126,8 +126,7 @@ test "the date that's shown for a peak is when most food grows, and it never get
 }
 
 test "the shift that's promised for next year is how far each of the stop's blooms then moves" {
-  var world = World(1)
-  for _ in 0..each(0, 12) * year_days { world.live_day() }
+  world = after_years(each(0, 12), 1)
   year = world.date.year
   for stop in Stop.all {
     for heading in Heading.all {
@@ -159,12 +158,7 @@ pub type Diary {
 }
 
 pub fn Diary.new(seed: u32, protected: [Stop]) -> Diary {
-  var world = World(seed)
-  for stop in protected {
-    world.toggle_reserve(stop) catch _ { panic("there are three reserves") }
-  }
-
-  Diary { world }
+  Diary { world: with_reserves(seed, protected) }
 }
 
 pub fn Diary.live(edit self, days: Int) {
@@ -361,7 +355,7 @@ test "the date that's shown for a peak never moves later from one day to the nex
 ) {
   set_time_limit(120s)
   var world = World(seed), shown = Map<(Stop, Heading), Int>()
-  for _ in 0..Int(years) * year_days - 1 { world.live_day() }
+  live_days(edit world, Int(years) * year_days - 1)
   for _ in 0..2 * year_days {
     for stop in Stop.all {
       for heading in Heading.all.filter(heading => heading.calls_at(stop)) {

@@ -1,3 +1,5 @@
+import ./testing/worlds { live_days }
+
 fn picture_of(world: World) -> Text {
   var frame = ink.blank(36, 18)
   draw(edit frame, world, :aurora)
@@ -19,6 +21,6 @@ test "on every globe, the smallest picture shows all the stops" (seed: u32) {
 test "flocks rest in the far south at New Year, and are seen flying north in spring" {
   var world = World(1)
   expect picture_of(world).contains("vvvN") and not picture_of(world).contains("▲")
-  for _ in 0..63 { world.live_day() }
+  live_days(edit world, 63)
   expect picture_of(world).contains("▲")
 }

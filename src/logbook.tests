@@ -2,25 +2,20 @@ import ./calendar { year_days }
 import ./chart { Diary, Visit }
 import ./flock { hungry_fat }
 import ./route { flight_burn }
+import ./testing/worlds { after_years, live_days, with_reserves }
 import ./world { World }
-
-fn after_years(seed: u32, years: Int) -> World {
-  var world = World(seed)
-  for _ in 0..years * year_days { world.live_day() }
-  world
-}
 
 fn figures(entry: Entry) -> List<Int> {
   [entry.landed, entry.late, entry.hungry, entry.starved, entry.at_sea()]
 }
 
 test "birds that land in January count in that year, and are late for the peak of the year before" {
-  report = after_years(21, 19).logbook.reports[19]
+  report = after_years(19, 21).logbook.reports[19]
   expect figures(report.entry(:mist)) == [536, 536, 529, 0, 0]
 }
 
 test "birds that land ten days after the peak are late, and those nine days after it aren't" {
-  world = after_years(21, 3)
+  world = after_years(3, 21)
   landings = world.survey.landings.filter(landing => landing.stop == :ember)
   expect landings.filter(landing => landing.days_late == 9).sum(landing => landing.birds) == 341
   expect figures(world.logbook.reports[3].entry(:ember))[..2] == [4014, 333]
@@ -89,7 +84,7 @@ test "each year's deaths add up to the census's, and are put only where and when
   protected: [Stop; 3],
 ) {
   set_time_limit(120s)
-  var world = Diary(seed, protected).world
+  var world = with_reserves(seed, protected)
   for year in 1..=30 {
     most = watch_deaths(edit world)
     (report, losses) = (world.logbook.reports[year], world.ledger.years[year].losses)
@@ -107,9 +102,8 @@ fn reserves_of(report: Report) -> List<Stop> {
 }
 
 test "a year's reserves are the stops that were protected on any day that was lived in it" {
-  var world = World(1)
-  for stop in [Stop.cold, :cold, :drift, :ember] { world.toggle_reserve(stop) }
-  for _ in 0..year_days - 1 { world.live_day() }
+  var world = with_reserves(1, [:cold, :cold, :drift, :ember])
+  live_days(edit world, year_days - 1)
   world.toggle_reserve(:fathom)
   world.live_day()
 
@@ -117,7 +111,7 @@ test "a year's reserves are the stops that were protected on any day that was li
   world.toggle_reserve(:drift)
   world.live_day()
   world.toggle_reserve(:ember)
-  for _ in 0..2 * year_days - 1 { world.live_day() }
+  live_days(edit world, 2 * year_days - 1)
   expect world.logbook.reports.map(report => reserves_of(report))
     == [[], [:drift, :ember, :fathom], [:ember, :fathom], [:fathom]]
 }

@@ -1,5 +1,6 @@
 import ./calendar { year_days }
 import ./route { sight }
+import ./testing/worlds { with_reserves }
 
 // This keeps its own diary of where each flock has been, and reads the page as a player would.
 test "a flock that's shown flying from memory is bound for a stop that it has been to or inherited" {
@@ -95,8 +96,7 @@ test "whatever the page says of a waiting flock's fat is true of its latest day"
   protected: Stop,
 ) {
   set_time_limit(120s)
-  var world = World(seed)
-  world.toggle_reserve(protected)
+  var world = with_reserves(seed, [protected])
   for _ in 0..15 * year_days {
     had = world.flocks.map(flock => flock.fat)
     world.live_day()

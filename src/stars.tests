@@ -1,5 +1,6 @@
 import ./calendar { term_years, year_days }
 import ./logbook { Entry }
+import ./testing/worlds { live_days }
 import ./world { World }
 
 // Each row has a stop, and how many birds landed there and were late.
@@ -33,7 +34,7 @@ fn kept_by_stars(take world: World) -> Size {
     }
 
     for stop in starred { world.toggle_reserve(stop) }
-    for _ in 0..year_days { world.live_day() }
+    live_days(edit world, year_days)
   }
 
   world.birds()

@@ -1,13 +1,11 @@
 import ./atlas { per_stop }
 import ./flock { Stay }
 import ./food { bloom_growth }
+import ./testing/worlds { after_years, live_days, with_reserves }
 import ./world { World }
 
 test "the survey agrees with a diary of every landing" {
-  var world = World(each(1, 5))
-  for _ in 0..11 * year_days { world.live_day() }
-
-  var diary = List<Landing>()
+  var world = after_years(11, each(1, 5)), diary = List<Landing>()
   for _ in 0..year_days {
     before = copy world
     world.live_day()
@@ -54,8 +52,8 @@ fn morning_catch(world: World, stop: Stop) -> Catch {
 }
 
 test "the survey has each stop's fishing on each morning of the last twelve months" {
-  var world = World(1), diary: [[Catch; year_days]; stop_count] = [[0; year_days]; stop_count]
-  world.toggle_reserve(:jade)
+  var world = with_reserves(1, [:jade])
+  var diary: [[Catch; year_days]; stop_count] = [[0; year_days]; stop_count]
   for _ in 0..year_days + 100 {
     for stop in Stop.all {
       diary[Int(stop)][world.date.day] = morning_catch(world, stop)
@@ -126,7 +124,7 @@ test "the latest passage is last year's until this year's birds have come, or ar
   var world = World(1)
   expect world.survey.latest(:aurora, :north, world.date)?.year == 0
   expect world.survey.latest(:aurora, :north, Date { year: 1, day: 300 }) is none
-  for _ in 0..180 { world.live_day() }
+  live_days(edit world, 180)
   expect world.survey.latest(:aurora, :north, world.date)?.year == 1
 }
 

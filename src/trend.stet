@@ -86,40 +86,3 @@ fn DayScale.new(days: [Int], rows: Int) -> DayScale {
 }
 
 fn DayScale.row_of(self, day: Int) -> Int { (day - @first) / @days_per_row }
-
-test "every day gets a row of the chart" (first: i16, second: i16, extra_rows: u8) {
-  scale = DayScale([first, second], 1 + Int(extra_rows))
-  expect 0 <= scale.row_of(min(first, second)) <= scale.row_of(max(first, second)) < scale.rows
-}
-
-test "a stop's bloom climbs away from its birds" {
-  var world = World(1), frame = ink.blank(40, 18)
-  for _ in 0..12 * 360 { world.live_day() }
-  draw_journey(edit frame, world, :cold, :north)
-  rows = frame.text().lines()[1..].map(line => "{line}")
-  expect rows.find_where(row => row.contains("●")) is some(bloom)
-    and rows.find_last_where(row => row.contains("△")) is some(hungry)
-    and hungry - bloom >= 8
-}
-
-test "each year's peak and landing are drawn beside their dates" {
-  var world = World(1), frame = ink.blank(40, 18)
-  for _ in 0..12 * 360 { world.live_day() }
-  draw_journey(edit frame, world, :cold, :north)
-  rows = frame.text().lines()[1..16].map(line => line.pad_end(40))
-
-  // Every other row is labeled with its first day.
-  dates = List.filled_by(360, day => day_text(day).pad_start(7))
-  labels = rows.filter_map(row => dates.find_where(date => row.starts_with(date)))
-  days_per_row = (labels[1] - labels[0]) / 2
-  for year in 0..=13 {
-    column = rows.map(row => row.char_list()[label_columns + year])
-    peak = world.atlas.peak_day(:cold, :north, year) - labels[0]
-    landing_row = world.survey.passage(:cold, :north, year)
-      .map(passage => (peak + passage.days_late) / days_per_row)
-    expect column.find_where(mark => mark is '▲' | '△') == landing_row
-
-    // A landing in the peak's row covers it.
-    expect (column.find('●') else landing_row) == peak / days_per_row
-  }
-}

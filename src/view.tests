@@ -2,6 +2,7 @@
 import extra/tui { Color }
 import ./atlas { Stop }
 import ./calendar { Date, Day, term_years, year_days }
+import ./testing/worlds { after_years, live_days }
 import ./world { World, with_one_tern }
 
 pub type Player { pub app: App, pub session: ui.Session }
@@ -233,9 +234,9 @@ test "a player who protects nothing gets just what the comparison shows" {
 }
 
 test "the comparison is the globe with no reserves, whatever the player protects" {
-  var player = Player(), bare = World(1)
+  var player = Player()
   _ = player.press("jjjpjjpjjjjp5nnn")
-  for _ in 0..3 * year_days { bare.live_day() }
+  bare = after_years(3, 1)
   expect player.app.world.birds() != bare.birds()
   expect player.sees("With no reserves there would be {bare.birds().with_commas()}.")
   expect player.app.unprotected.ledger.years == bare.ledger.years
@@ -785,7 +786,7 @@ test "on any day, page and card, all that's written can be read in 16 colors, 25
 ) {
   set_time_limit(120s)
   var player = Player.on_globe(seed, protected)
-  for _ in 0..Int(years) * year_days + day { player.app.world.live_day() }
+  live_days(edit player.app.world, Int(years) * year_days + day)
   player.app.unprotected = player.app.world
   player.app.latest_verdict = app.Verdict(player.app.world, player.app.unprotected)
   player.app.stop = chosen

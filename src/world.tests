@@ -1,5 +1,6 @@
 import ./census { Losses }
 import ./flock { fledging_day, upkeep }
+import ./testing/worlds { after_years, live_days, with_reserves }
 
 // Globe 1 as year 1 begins, but with flocks of these sizes.
 fn with_flocks(sizes: [Size; flock_count], luck: u32) -> World {
@@ -13,13 +14,6 @@ fn with_flocks(sizes: [Size; flock_count], luck: u32) -> World {
 
 // A world with one tern left, which can't raise a chick. `luck` decides when it dies.
 pub fn with_one_tern(luck: u32) -> World { with_flocks([1, 0, 0, 0, 0, 0, 0, 0, 0, 0, 0, 0], luck) }
-
-fn after_years(years: Int, seed: u32, protected: [Stop]) -> World {
-  var world = World(seed)
-  for stop in protected { world.toggle_reserve(stop) }
-  for _ in 0..years * year_days { world.live_day() }
-  world
-}
 
 test "on every globe, the terns thrive before the blooms have moved" (seed: u32) {
   world = World(seed)
@@ -37,7 +31,7 @@ test "over several globes, most terns are lost with no reserves, and spread ones
   var start = 0, open = 0, guarded = 0
   for seed in 1..=8 {
     start += World(u32(seed)).birds()
-    open += after_years(25, u32(seed), []).birds()
+    open += after_years(25, u32(seed)).birds()
     guarded += after_years(25, u32(seed), [:drift, :halcyon, :lantern]).birds()
   }
 
@@ -50,7 +44,7 @@ test "over several globes, most terns are lost with no reserves, and spread ones
 test "with no reserves the chain comes apart, and three good ones hold it together" {
   set_time_limit(120s)
   start = World(2).birds()
-  expect after_years(25, 2, []).birds() < start / 2
+  expect after_years(25, 2).birds() < start / 2
   expect after_years(25, 2, [:drift, :halcyon, :lantern]).birds() > start * 3 / 4
 }
 
@@ -76,7 +70,7 @@ test "the same globe with the same reserves gives the census that it always has"
 }
 
 test "a globe has the same weather whatever is protected" {
-  open = after_years(3, 1, [])
+  open = after_years(3, 1)
   guarded = after_years(3, 1, [:fathom, :jade])
   expect open.birds() != guarded.birds()
   expect Stop.all.all(
@@ -85,9 +79,8 @@ test "a globe has the same weather whatever is protected" {
 }
 
 test "a reserve can be moved once New Year has come" {
-  var world = World(1)
-  world.toggle_reserve(:jade)
-  for _ in 0..year_days - 1 { world.live_day() }
+  var world = with_reserves(1, [:jade])
+  live_days(edit world, year_days - 1)
   expect world.toggle_reserve(:jade) fails :fixed_until_new_year
   world.live_day()
   expect world.toggle_reserve(:jade) succeeds
