@@ -1,6 +1,7 @@
 import ./calendar { Date, Day }
 import ./food { bloom_growth }
-import ./testing/worlds { after_years, live_days, with_reserves }
+import ./testing/diary { Diary, Visit, full_diary }
+import ./testing/worlds { Years, after_years, live_days }
 
 fn row_of(world: World, stop: Stop, size: (Int, Int)) -> Text {
   var frame = ink.blank(size.0, size.1)
@@ -138,46 +139,8 @@ test "the shift that's promised for next year is how far each of the stop's bloo
   }
 }
 
-// One flock's stay at a stop. `days` has its birds and the fishing on each day that it ended there.
-pub data Visit { landed: Date, stop: Stop, heading: Heading, days: List<(Int, Catch)> = [] }
-
-pub fn Visit.fare(self) -> ink.Fare {
-  caught = @days.sum(((birds, catch_rate)) => birds * catch_rate)
-  ink.fare(caught / @days.sum(((birds, _)) => birds))
-}
-
 fn Visit.is_charted(self, today: Date) -> Bool {
   (today.year - @landed.year) * year_days + today.day - @landed.day <= year_days
-}
-
-// A world, and every visit since year 1 began, found by watching its flocks.
-pub type Diary {
-  pub world: World,
-  pub visits: List<Visit> = [],
-  latest_visits: Map<Int, Int> = Map(),
-}
-
-pub fn Diary.new(seed: u32, protected: [Stop]) -> Diary {
-  Diary { world: with_reserves(seed, protected) }
-}
-
-pub fn Diary.live(edit self, days: Int) {
-  for _ in 0..days {
-    date = @world.date
-    were_flying = @world.flocks.map(flock => flock.activity is :flying(_))
-    @world.live_day()
-    for at, flock in @world.flocks {
-      :resting(stay) = flock.activity else continue
-      if flock.birds == 0 { continue }
-      if were_flying[at] {
-        @latest_visits[at] = @visits.size
-        @visits.push(Visit { landed: date, stop: stay.stop, heading: stay.heading })
-      }
-
-      visit = @latest_visits.get(at) else continue
-      @visits[visit].days.push((flock.birds, @world.survey.fishing[Int(stay.stop)][date.day]))
-    }
-  }
 }
 
 // The arrows in one row of a frame, by column.
@@ -215,9 +178,6 @@ fn Diary.arrows(self, stop: Stop, left: Int, cells: Int) -> Map<Int, (Char, Colo
   arrows
 }
 
-// From when the diary has a whole year of visits, until well after the term.
-type Years = u8 where 1 <= it <= 30
-
 test "each arrow goes by its flock's whole stay so far, and a cell shows the worst, then the latest" (
   seed: u32,
   protected: [Stop; 3],
@@ -225,8 +185,8 @@ test "each arrow goes by its flock's whole stay so far, and a cell shows the wor
   day: Day,
 ) {
   set_time_limit(120s)
-  var diary = Diary(seed, protected)
-  diary.live(Int(years) * year_days + day)
+  var diary = full_diary(seed, protected, years)
+  diary.live(day)
   for _ in 0..6 {
     for (columns, rows, left, cells, row_height) in [
       (min_columns, 18, 11, 24, 1),
@@ -282,8 +242,7 @@ test "a journey that the line calls thin or poor has a hollow arrow, while it's 
   years: Years,
 ) {
   set_time_limit(120s)
-  var diary = Diary(seed, protected)
-  diary.live(Int(years) * year_days)
+  var diary = full_diary(seed, protected, years)
   for _ in 0..24 {
     expect diary.hidden_breaks() == []
     diary.live(15)
@@ -315,8 +274,7 @@ test "on every day, each line and each ~ goes by the peak of the latest journey,
   years: Years,
 ) {
   set_time_limit(120s)
-  var diary = Diary(seed, protected)
-  diary.live(Int(years) * year_days)
+  var diary = full_diary(seed, protected, years)
   for _ in 0..year_days {
     var frame = ink.blank(80, 18)
     draw(edit frame, diary.world, :aurora)
@@ -355,7 +313,7 @@ test "the date that's shown for a peak never moves later from one day to the nex
 ) {
   set_time_limit(120s)
   var world = World(seed), shown = Map<(Stop, Heading), Int>()
-  live_days(edit world, Int(years) * year_days - 1)
+  live_days(edit world, (1 + Int(years)) * year_days - 1)
   for _ in 0..2 * year_days {
     for stop in Stop.all {
       for heading in Heading.all.filter(heading => heading.calls_at(stop)) {

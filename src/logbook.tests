@@ -1,7 +1,7 @@
 import ./calendar { year_days }
-import ./chart { Diary, Visit }
 import ./flock { hungry_fat }
 import ./route { flight_burn }
+import ./testing/diary { Diary, Visit }
 import ./testing/worlds { after_years, live_days, with_reserves }
 import ./world { World }
 

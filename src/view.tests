@@ -2,7 +2,7 @@
 import extra/tui { Color }
 import ./atlas { Stop }
 import ./calendar { Date, Day, term_years, year_days }
-import ./testing/worlds { after_years, live_days }
+import ./testing/worlds { Years, after_years, live_days }
 import ./world { World, with_one_tern }
 
 pub type Player { pub app: App, pub session: ui.Session }
@@ -771,9 +771,6 @@ fn Player.illegible(edit self, palette: ColorSupport) -> List<tui.Run> {
 fn Player.expect_legible(edit self) {
   for palette in [ColorSupport.ansi16, :ansi256, :true_color] { expect @illegible(palette) == [] }
 }
-
-// Until well after the term, when flocks have died out.
-type Years = u8 where it <= 30
 
 test "on any day, page and card, all that's written can be read in 16 colors, 256 or more" (
   seed: u32,

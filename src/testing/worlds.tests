@@ -3,6 +3,9 @@ import ../atlas { Stop }
 import ../calendar { year_days }
 import ../world { World }
 
+// Until well after the term, when flocks have died out.
+pub type Years = u8 where it <= 30
+
 // A globe as year 1 begins. A stop that's named twice has its reserve taken back.
 pub fn with_reserves(seed: u32, protected: [Stop]) -> World {
   var world = World(seed)
