@@ -1,5 +1,6 @@
 import ./atlas { per_stop }
-import ./view { Player, verdict_on }
+import ./testing/player { Player }
+import ./view { verdict_on }
 
 // The line of a screen that has this stop's row of the table.
 fn row_of(screen: Str, stop: Stop) -> Str {

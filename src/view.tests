@@ -1,54 +1,12 @@
-// A Session runs the view with no terminal.
 import extra/tui { Color }
 import ./atlas { Stop }
 import ./calendar { Date, Day, term_years, year_days }
+import ./testing/player { Extra, Player, down, key_for, up }
 import ./testing/worlds { Years, after_years, live_days }
 import ./world { World, with_one_tern }
 
-pub type Player { pub app: App, pub session: ui.Session }
-
-fn Player.new(size: (Int, Int) = (80, 24)) -> Player {
-  Player { app: App { ..App(1), card: none }, session: ui.Session.new(size) }
-}
-
-// A player who has protected these stops on the first day, and is back at Aurora Cape.
-pub fn Player.on_globe(seed: u32, protected: [Stop] = []) -> Player {
-  var player = Player { app: App(seed), session: ui.Session.new((80, 24)) }
-  _ = player.press("\r")
-  for stop in protected {
-    _ = player.press("j".repeat(Int(stop)) + "\r" + "k".repeat(Int(stop)))
-  }
-
-  player
-}
-
-fn Player.frame(edit self, palette: ColorSupport = :true_color) -> Frame {
-  @session.render((edit provider) => with ui.View = edit provider { show(edit @app, palette) })
-}
-
-// Types these keys, and returns the text on the screen.
-pub fn Player.press(edit self, keys: Str) -> Text {
-  @session.send_keys(keys)
-  @frame().text()
-}
-
-// Lets the timer beat so many times, and returns the text on the screen.
-pub fn Player.wait(edit self, beats: Int) -> Text {
-  for _ in 0..beats {
-    @session.advance(@app.pace.beat)
-    _ = @press("")
-  }
-
-  @press("")
-}
-
-pub fn Player.sees(edit self, text: Str) -> Bool { @press("").contains(text) }
-
-const up = "\x1b[A"
-const down = "\x1b[B"
-
 test "the days pass only while the game runs" {
-  var player = Player()
+  var player = Player.on_globe(1)
   expect player.wait(5).contains("Year 1   1 Jan") and player.sees("paused")
   _ = player.press(" ")
   expect player.wait(5).contains("Year 1   6 Jan") and player.sees("steady")
@@ -57,25 +15,25 @@ test "the days pass only while the game runs" {
 }
 
 test "+ and - change the pace, and stop at each end" {
-  var player = Player()
+  var player = Player.on_globe(1)
   expect player.press(" ---").contains("slow")
   expect player.press("+=++").contains("racing")
   expect player.wait(2).contains("13 Jan")
 }
 
 test "n skips to New Year and pauses" {
-  var player = Player()
+  var player = Player.on_globe(1)
   expect player.press(" nn").contains("Year 3   1 Jan") and player.sees("paused")
 }
 
 test "the arrows choose a stop, and go around the ends" {
-  var player = Player()
+  var player = Player.on_globe(1)
   expect player.press(up).contains("Nether Ice: open to the fleets")
   expect player.press("{down}jjk").contains("Bramble Bank: open to the fleets")
 }
 
 test "Enter protects a stop, and says why when it can't" {
-  var player = Player()
+  var player = Player.on_globe(1)
   expect player.press("j\r").contains("Bramble Bank: a new reserve") and player.sees("◆◇◇")
   expect player.press("jpjpjp").contains("All three reserves are in use") and player.sees("◆◆◆")
   expect not player.press("k ").contains("All three")
@@ -87,7 +45,7 @@ test "Enter protects a stop, and says why when it can't" {
 
 test "on each page of stops, Enter protects the chosen stop and no other" {
   stop = each(Stop.all)
-  var player = Player()
+  var player = Player.on_globe(1)
   expect player.press(each("1", "2", "3", "6") + "j".repeat(Int(stop)) + "\r")
     .contains("{stop.title}: a new reserve")
   expect Stop.all.filter(other => player.app.world.reserves.covers(other)) == [stop]
@@ -95,7 +53,7 @@ test "on each page of stops, Enter protects the chosen stop and no other" {
 
 test "a refusal doesn't outlast New Year, or hide the verdict's keys" {
   year = each(1, term_years)
-  var player = Player()
+  var player = Player.on_globe(1)
   _ = player.press("n".repeat(year - 1) + "2jp++ ")
   _ = player.wait(1)
   expect player.press("p").contains("The reserve at Bramble Bank stays until New Year")
@@ -105,12 +63,12 @@ test "a refusal doesn't outlast New Year, or hide the verdict's keys" {
 }
 
 test "a window that's too small says so" {
-  var player = Player(each((79, 24), (80, 23), (30, 2)))
+  var player = Player(App { ..App(1), card: none }, each((79, 24), (80, 23), (30, 2)))
   expect player.sees("The game needs 80 by 24")
 }
 
 test "the game waits while the window is too small, and goes on when there's room again" {
-  var player = Player()
+  var player = Player.on_globe(1)
   _ = player.press(" ")
   expect player.wait(5).contains("6 Jan")
   player.session.resize((70, 24))
@@ -123,7 +81,7 @@ test "the game waits while the window is too small, and goes on when there's roo
 }
 
 test "the digits, Tab and the arrows turn the pages" {
-  var player = Player()
+  var player = Player.on_globe(1)
   expect player.sees("[1 Globe]")
   expect player.press("2").contains("[2 Chart]") and player.sees("Jan Feb Mar")
   expect player.press("\x1b[D").contains("[1 Globe]")
@@ -177,7 +135,7 @@ test "on page 1, a figure of three digits is whole and apart from its neighbor, 
 }
 
 test "the legend and the help say what a plus, a minus and a ~ mean" {
-  var player = Player()
+  var player = Player.on_globe(1)
   expect player.press(each("1jj", "2jj")).contains("+ days late  - days early  ~ no birds came")
   help = card_on(player.press("?")).join(" ")
   expect help.contains("+12 means birds landed 12 days after the peak, and -12 before it.")
@@ -185,14 +143,14 @@ test "the legend and the help say what a plus, a minus and a ~ mean" {
 }
 
 test "the help sends the warden to the report's stars, and not to the hollow arrows" {
-  var player = Player()
+  var player = Player.on_globe(1)
   help = card_on(player.press("?")).join(" ")
   expect help.contains("Try the stops with a star (★) on page 6.") and not help.contains("△")
   expect help.contains("←→ 1-6 turn the page")
 }
 
 test "at 80 by 24, the help names each of its keys in full" {
-  var player = Player()
+  var player = Player.on_globe(1)
   expect card_on(player.press("?")).filter(line => not line.is_empty()).last_items(3) == [
     "↑↓ choose a stop  Enter protect it, or lift its reserve  ? this card",
     "←→ 1-6 turn the page  s on page 6, move the reserves to the stars",
@@ -201,7 +159,7 @@ test "at 80 by 24, the help names each of its keys in full" {
 }
 
 test "the page of flocks says what each is doing, and the arrows choose a flock there" {
-  var player = Player()
+  var player = Player.on_globe(1)
   expect player.press("4").count("at Nether Ice, staying for the summer") == 12
   expect player.press("j").contains("Azure leaves the south on 26 Feb, and the north on 11 Aug")
   expect player.sees("▲ Aurora ") and player.sees(" Nether")
@@ -212,7 +170,7 @@ test "the page of flocks says what each is doing, and the arrows choose a flock 
 }
 
 test "each row of the census adds up as it's shown, and starts from the row below" {
-  var player = Player(), rows = List<List<Int>>()
+  var player = Player.on_globe(1), rows = List<List<Int>>()
   for line in player.press("jjjjjp5nnnnnnnnnnnn").lines()[3..16] {
     words = line.words().list()
     rows.push(words.last_items(7).map(word => word.to_int() else panic("{word} isn't a number")))
@@ -227,14 +185,14 @@ test "each row of the census adds up as it's shown, and starts from the row belo
 }
 
 test "a player who protects nothing gets just what the comparison shows" {
-  var player = Player()
+  var player = Player.on_globe(1)
   _ = player.press("5nnnnnnnn")
   expect player.sees("With no reserves there would be {player.app.world.birds().with_commas()}.")
   expect player.app.world.ledger.years == player.app.unprotected.ledger.years
 }
 
 test "the comparison is the globe with no reserves, whatever the player protects" {
-  var player = Player()
+  var player = Player.on_globe(1)
   _ = player.press("jjjpjjpjjjjp5nnn")
   bare = after_years(3, 1)
   expect player.app.world.birds() != bare.birds()
@@ -243,7 +201,7 @@ test "the comparison is the globe with no reserves, whatever the player protects
 }
 
 test "the game opens on the help, and no days pass behind it" {
-  var player = Player { app: App(1), session: ui.Session.new((80, 24)) }
+  var player = Player(App(1))
   expect player.press("np").contains("You are warden") and player.sees("Year 1   1 Jan")
   expect not player.press("\r").contains("You are warden") and player.sees("◇◇◇")
   _ = player.press(" ?")
@@ -253,7 +211,7 @@ test "the game opens on the help, and no days pass behind it" {
 }
 
 test "the term ends on its last day even at the fastest pace, and can be carried on or tried again" {
-  var player = Player()
+  var player = Player.on_globe(1)
   _ = player.press("n".repeat(24) + " ")
   _ = player.wait(1)
   _ = player.press("++")
@@ -275,7 +233,7 @@ test "Space leaves the verdict up, and the game paused" {
 }
 
 test "Space closes the help, and doesn't start the game" {
-  var player = Player()
+  var player = Player.on_globe(1)
   expect player.press("?").contains("You are warden")
   expect not player.press(" ").contains("You are warden") and player.sees("paused")
 }
@@ -305,7 +263,7 @@ test "v brings the verdict back on any page, with the figures of its own day, an
 }
 
 test "before any verdict, v does nothing and isn't named" {
-  var player = Player()
+  var player = Player.on_globe(1)
   before = player.press(each("", "n".repeat(24)))
   expect player.press("v") == before and not before.contains("verdict")
 }
@@ -345,8 +303,7 @@ fn doomed_world() -> (World, Date) {
 
 test "the game stops on the day that the last tern dies, and every page can still be read" {
   (world, ending) = doomed_world()
-  var player = Player()
-  player.app = App { world, unprotected: world, card: none }
+  var player = Player(App { world, unprotected: world, card: none })
   expect player.press("n".repeat(25)).contains("The last tern has gone") and player.sees(" 0 terns")
   expect player.app.world.date == ending
   expect player.press("\r4").count("died out") == 13
@@ -376,15 +333,14 @@ fn Milestone.approach(self) -> App {
 }
 
 // A player who has let the game run from this page into New Year, and so has the report.
-fn Player.at_new_year(page: Page) -> Player {
-  app = App { ..Milestone.new_year.approach(), page }
-  var player = Player { app, session: ui.Session.new((80, 24)) }
+fn run_into_new_year(page: Page) -> Player {
+  var player = Player(App { ..Milestone.new_year.approach(), page })
   _ = player.wait(5)
   player
 }
 
 test "at any pace and from any day, a running game pauses on 1 January and turns to the report" {
-  var player = Player()
+  var player = Player.on_globe(1)
   _ = player.press(" ")
   _ = player.wait(each(1..=6))
   _ = player.press(each("-", "", "+", "++"))
@@ -395,7 +351,7 @@ test "at any pace and from any day, a running game pauses on 1 January and turns
 
 test "after New Year's pause, Space runs on and goes back to the page that was showing, just once" {
   page = each(Page.all)
-  var player = Player.at_new_year(page)
+  var player = run_into_new_year(page)
   expect player.press(each("", "jjjp", "s", "[", "6", "+", "? ", "n")).contains("[6 Report]")
   expect player.press(" ").contains("{page.title}]") and not player.sees("paused")
   expect not player.wait(1).contains(" 1 Jan")
@@ -404,17 +360,17 @@ test "after New Year's pause, Space runs on and goes back to the page that was s
 
 test "once the page has been turned, even back to the report, Space leaves it where it is" {
   (keys, tab) = each(("3", "[3 "), ("\t", "[1 "), ("36", "[6 "), ("\x1b[D\x1b[C", "[6 "))
-  var player = Player.at_new_year(:chart)
+  var player = run_into_new_year(:chart)
   expect player.press(keys + " ").contains(tab) and not player.sees("paused")
 }
 
 test "a verdict turns the page too, so Space doesn't go back after it" {
-  var player = Player.at_new_year(:chart)
+  var player = run_into_new_year(:chart)
   expect player.press("n".repeat(24) + "\r ").contains("[5 Census]")
 }
 
 test "n stays on its page, even if the game was running, and so does the Space after it" {
-  var player = Player()
+  var player = Player.on_globe(1)
   expect player.press(each("3n", "3 n")).contains("[3 Trend]") and player.sees("Year 2   1 Jan")
   expect player.press(" ").contains("[3 Trend]")
 }
@@ -432,7 +388,7 @@ test "a verdict comes up over the census in place of the report, and the next Ne
 
 test "whatever is pressed, a running game never slips through New Year" (choices: [u8; 12]) {
   set_time_limit(120s)
-  var player = Player { app: Milestone.new_year.approach(), session: ui.Session.new((80, 24)) }
+  var player = Player(Milestone.new_year.approach())
   for key in choices.map(choice => key_for(choice)) {
     _ = player.press(key)
     year = player.app.world.date.year
@@ -444,12 +400,6 @@ test "whatever is pressed, a running game never slips through New Year" (choices
   }
 }
 
-// What a window of 80 by 24 would show if these keys were pressed now. The game isn't changed.
-pub fn Player.preview(self, keys: Str) -> Text {
-  var other = Player { app: @app, session: ui.Session.new((80, 24)) }
-  other.press(keys)
-}
-
 fn Player.last_row_after(self, key: Str) -> Text { @preview(key).lines()[23] }
 
 test "as the days pass, the bottom row has the keys, or else just what Enter would be told now" {
@@ -458,7 +408,7 @@ test "as the days pass, the bottom row has the keys, or else just what Enter wou
   keys = ["", "p", "j", "4", "?"]
   for first in keys {
     for second in keys {
-      var player = Player { app, session: ui.Session.new((80, 24)) }
+      var player = Player(app)
       _ = player.press(first + second)
       for _ in 0..5 {
         row = player.wait(1).lines()[23]
@@ -469,8 +419,6 @@ test "as the days pass, the bottom row has the keys, or else just what Enter wou
   }
 }
 
-type Extra = u8 where it <= 60
-
 test "any keys at any size leave a whole screen, and three reserves at most" (
   seed: u32,
   choices: [u8; 25],
@@ -478,47 +426,13 @@ test "any keys at any size leave a whole screen, and three reserves at most" (
   taller: Extra,
 ) {
   set_time_limit(120s)
-  var player = Player {
-    app: App(seed),
-    session: ui.Session.new((80 + Int(wider), 24 + Int(taller) / 2)),
-  }
-
-  keys = [
-    "\r", "p", "j", "j", "k", " ", "+", "n", "\t", "?", "r", "v", "3", "5", "6", "[", "]", "s",
-  ]
+  var player = Player(App(seed), (80 + Int(wider), 24 + Int(taller) / 2))
   for choice in choices {
-    _ = player.press(keys[choice % keys.size])
+    _ = player.press(key_for(choice))
     expect player.wait(1).contains("{player.app.world.birds().with_commas()} terns")
     expect Stop.all.count(stop => player.app.world.reserves.covers(stop)) <= 3
   }
 }
-
-const keys_but_quit: [Str] = [
-  "\r",
-  "p",
-  "j",
-  "k",
-  up,
-  down,
-  "\x1b[C",
-  "\x1b[D",
-  "\t",
-  " ",
-  "+",
-  "-",
-  "n",
-  "?",
-  "r",
-  "v",
-  "1",
-  "4",
-  "6",
-  "[",
-  "]",
-  "s",
-]
-
-fn key_for(choice: u8) -> Str { keys_but_quit[choice % keys_but_quit.size] }
 
 test "on a screen that doesn't show the game, no key or time changes it, and q still quits" (
   seen: [u8; 4],
@@ -527,7 +441,7 @@ test "on a screen that doesn't show the game, no key or time changes it, and q s
   shorter: Extra,
 ) {
   set_time_limit(120s)
-  var player = Player()
+  var player = Player.on_globe(1)
   _ = player.press("2" + each("", " ") + seen.map(choice => key_for(choice)).join(""))
   player.session.resize(each((79 - Int(narrower), 24), (80, 23 - Int(shorter) / 3), (1, 1)))
   expect not player.sees("terns")
@@ -553,7 +467,7 @@ test "whatever is pressed after a verdict, short of r, it can be had again just 
 ) {
   set_time_limit(120s)
   app = each(Milestone.end_of_term, :last_death).approach()
-  var player = Player { app, session: ui.Session.new((80, 24)) }
+  var player = Player(app)
   var given = card_on(player.wait(5))
   expect given.any(line => line.starts_with("Terns when you began"))
 
@@ -595,7 +509,7 @@ test "over any page at any size, a card has its rows to itself, and leaves the h
   taller: Extra,
 ) {
   set_time_limit(120s)
-  var player = Player { app: Milestone.end_of_term.approach(), session: ui.Session.new((80, 24)) }
+  var player = Player(Milestone.end_of_term.approach())
   _ = player.wait(5)
   player.session.resize((80 + 2 * Int(wider) + each(0, 1), 24 + Int(taller)))
   for page in Page.all {
@@ -694,7 +608,7 @@ test "on pages 1 to 3 and 6, four stops show a whole caution, protected or not, 
 }
 
 test "one key still protects a stop that has a caution" {
-  var player = Player()
+  var player = Player.on_globe(1)
   expect player.press("j\r").contains("Bramble Bank: a new reserve") and player.sees("◆◇◇")
   expect player.sees("A reserve here can draw southbound")
 }
@@ -705,7 +619,7 @@ test "at any size, a caution is whole, and takes the place of nothing but the ch
 ) {
   set_time_limit(120s)
   (columns, rows) = (80 + Int(wider), 24 + Int(taller) / 2)
-  var player = Player((columns, rows))
+  var player = Player(App { ..App(1), card: none }, (columns, rows))
   for page in [Page.globe, :chart, :trend] {
     player.app.page = page
 
@@ -738,7 +652,7 @@ test "at any size, a caution is whole, and takes the place of nothing but the ch
 }
 
 test "at any height the chart is centered, and its caution is by its legend" {
-  var player = Player()
+  var player = Player.on_globe(1)
   _ = player.press(each("1j", "2j"))
   columns = each(80, 160)
   for rows in 24..=60 {
@@ -827,7 +741,7 @@ test "16 colors change no text, and the chosen row still stands out" {
 }
 
 test "with 256 colors or more, the small print keeps its own grays" {
-  var player = Player()
+  var player = Player.on_globe(1)
   runs = player.frame(each(:ansi256, :true_color)).runs()[1]
   expect runs.map(run => run.style.color).has(ink.gray)
   expect runs.map(run => run.style.color).has(ink.slate)
