@@ -1,9 +1,10 @@
 import ./calendar { Date }
+import ./testing/screen { text_of }
 import ./world { World, with_one_tern }
 
 test "while one tern lives the verdict doesn't say that the last has gone, and it gives each count" {
   bare = World(1)
-  lines = verdict(Verdict(with_one_tern(0), bare)).map(runs => runs.map(run => run.text).join(""))
+  lines = verdict(Verdict(with_one_tern(0), bare)).map(runs => text_of(runs))
   expect lines[0].contains("A few terns still make the journey")
   counts = lines[2..].map(line => "{line.cut_last(' ').1 else ""}")
   expect counts == [bare.birds().with_commas(), "1", bare.birds().with_commas()]

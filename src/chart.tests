@@ -1,6 +1,7 @@
 import ./calendar { Date, Day }
 import ./food { bloom_growth }
 import ./testing/diary { Diary, Visit, full_diary }
+import ./testing/screen { text_of }
 import ./testing/worlds { Years, after_years, live_days }
 
 fn row_of(world: World, stop: Stop, size: (Int, Int)) -> Text {
@@ -95,8 +96,6 @@ test "a stop's description says whether the birds landed before its peak or afte
 
   expect sides.size == 2
 }
-
-fn text_of(runs: [Run]) -> Text { runs.map(run => run.text).join("") }
 
 // Finds the day near the birds' timetable on which most food grows. Of two, it's the later.
 fn richest_day(world: World, stop: Stop, heading: Heading, year: Size) -> Int {

@@ -3,6 +3,7 @@ import sockets { FakeSignals }
 import system { FakeEnv, FakeLog, FakeStdin, FakeStdout }
 import unix { FakeTerminal }
 import ./ink
+import ./testing/screen { single_spaced }
 
 with Env = FakeEnv.new(),
   Log = FakeLog.new(),
@@ -55,6 +56,6 @@ test "with 16 colors, the help, the chosen rows and the verdict's keys can all b
 
   // The game is gone once the terminal leaves its alternate screen.
   screen = ink.played(Stdout.out.cut_bytes("\x1b[?1049l").0, 80, 24)
-  expect screen.text().words().list().join(" ").contains(words.words().list().join(" "))
+  expect single_spaced(screen.text()).contains(single_spaced(words))
   expect ink.writing_on(screen).filter(run => not ink.is_easy_in_16_colors(run.style)) == []
 }

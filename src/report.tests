@@ -1,6 +1,6 @@
 import ./atlas { per_stop }
 import ./testing/player { Player }
-import ./view { verdict_on }
+import ./testing/screen { single_spaced, text_of, verdict_on }
 
 // The line of a screen that has this stop's row of the table.
 fn row_of(screen: Str, stop: Stop) -> Str {
@@ -25,14 +25,13 @@ fn marked(screen: Str, glyph: Str) -> List<Stop> {
 fn crossings_on(screen: Str) -> Text {
   lines = screen.lines()
   above = lines.find_where(line => line.contains("Next year it blooms")) else panic("it has none")
-  lines[above + 1..lines.size - 1].join(" ").words().list().join(" ")
+  single_spaced(lines[above + 1..lines.size - 1].join(" "))
 }
 
 test "the game opens with a report on year 0" {
   var player = Player.on_globe(21)
   screen = player.press("6")
-  expect screen.lines()[2].words().list().join(" ")
-    == "Report on year 0 Landed Late Hungry Starved At sea"
+  expect single_spaced(screen.lines()[2]) == "Report on year 0 Landed Late Hungry Starved At sea"
   for at, stop in Stop.all { expect screen.lines()[3 + at].contains(stop.title) }
   expect totals_on(screen) == [35_892, 762, 1031, 17, 0]
   expect marked(screen, "★") == [:ember, :fathom, :halcyon]
@@ -184,7 +183,7 @@ test "however reserves are moved later, a finished year's report reads as it did
 
 fn lines_for(lost_bound_for: [Size; stop_count], columns: Size, rows: Size) -> List<Text> {
   lines = fit_crossings(Entry { lost_bound_for }.crossings(), columns, rows)
-  lines.map(runs => "{runs.map(run => run.text).join("").trim()}")
+  lines.map(runs => "{text_of(runs).trim()}")
 }
 
 test "crossings go worst first with ties in order, and those that don't fit are summed" {

@@ -1,5 +1,6 @@
 import ./calendar { year_days }
 import ./route { sight }
+import ./testing/screen { single_spaced }
 import ./testing/worlds { with_reserves }
 
 // This keeps its own diary of where each flock has been, and reads the page as a player would.
@@ -63,7 +64,7 @@ fn lilac_rows(seed: u32, year: Size, first: Str, last: Str) -> List<Text> {
   loop {
     var frame = ink.blank(80, 18)
     draw(edit frame, world, 0)
-    rows.push(frame.text().lines()[7].words().list().join(" "))
+    rows.push(single_spaced(frame.text().lines()[7]))
     if calendar.day_text(world.date.day) == last { return rows }
     world.live_day()
   }

@@ -1,9 +1,10 @@
 import extra/tui { Color }
 import ./atlas { Stop }
-import ./calendar { Date, Day, term_years, year_days }
+import ./calendar { Day, term_years, year_days }
+import ./testing/milestone { Milestone, doomed_world }
 import ./testing/player { Extra, Player, down, key_for, up }
+import ./testing/screen { card_on, single_spaced, verdict_on }
 import ./testing/worlds { Years, after_years, live_days }
-import ./world { World, with_one_tern }
 
 test "the days pass only while the game runs" {
   var player = Player.on_globe(1)
@@ -95,7 +96,7 @@ test "the row of pages has every page, the v key and every digit of the globe's 
   seed = "4294967295".first_bytes(digits)
   var player = Player.on_globe(u32(seed.to_int() else panic("it's a number")))
   pages = "1 Globe 2 Chart 3 Trend 4 Flocks 5 Census [6 Report]"
-  expect player.press("6").lines()[1].words().list().join(" ") == "{pages} globe no. {seed}"
+  expect single_spaced(player.press("6").lines()[1]) == "{pages} globe no. {seed}"
 
   label = match digits {
     1 => "globe no. {seed}"
@@ -104,7 +105,7 @@ test "the row of pages has every page, the v key and every digit of the globe's 
   }
 
   row = player.press("n".repeat(25) + "\r6").lines()[1]
-  expect row.words().list().join(" ") == "{pages} v verdict {label}"
+  expect single_spaced(row) == "{pages} v verdict {label}"
 }
 
 test "birds that catch the end of a bloom, and then go hungry, are drawn as hungry" {
@@ -238,11 +239,6 @@ test "Space closes the help, and doesn't start the game" {
   expect not player.press(" ").contains("You are warden") and player.sees("paused")
 }
 
-// The verdict's lines that aren't blank, with single spaces.
-pub fn verdict_on(screen: Str) -> List<Text> {
-  card_on(screen).filter(line => not line.is_empty()).map(line => line.words().list().join(" "))
-}
-
 test "v brings the verdict back on any page, with the figures of its own day, and r works on it" {
   var player = Player.on_globe(21)
   expect player.press("n".repeat(25) + "\rn").contains("Year 27   1 Jan   191 terns")
@@ -289,18 +285,6 @@ test "when the last tern dies after the term, v brings back that verdict and not
   expect verdict_on(player.press("\rnnv")) == given
 }
 
-// Returns a world whose last tern dies within the term, and the first day without it.
-fn doomed_world() -> (World, Date) {
-  for luck in 0..100 {
-    start = with_one_tern(u32(luck))
-    var world = copy start
-    while world.birds() > 0 and world.date.year <= term_years { world.live_day() }
-    if world.date.year <= term_years { return (start, world.date) }
-  }
-
-  panic("a lone tern always outlives the term")
-}
-
 test "the game stops on the day that the last tern dies, and every page can still be read" {
   (world, ending) = doomed_world()
   var player = Player(App { world, unprotected: world, card: none })
@@ -310,26 +294,6 @@ test "the game stops on the day that the last tern dies, and every page can stil
   for page in Page.all {
     expect player.press("{Int(page) + 1}n").contains("{page.title}]")
   }
-}
-
-// What the days can bring with no key being pressed.
-type Milestone = new_year | end_of_term | last_death
-
-// Returns a game that's running, three days before the milestone. Aurora Cape is chosen, and it and
-// two other stops are protected until New Year.
-fn Milestone.approach(self) -> App {
-  (start, due) = match self {
-    :new_year => (World(1), Date { year: 2, day: 0 })
-    :end_of_term => (World(1), Date { year: term_years + 1, day: 0 })
-    :last_death => doomed_world()
-  }
-
-  var world = start
-  while (due.year - world.date.year) * year_days + due.day - world.date.day > 4 { world.live_day() }
-  var app = App { world, unprotected: world, card: none, page: :chart, is_running: true }
-  for stop in [Stop.aurora, :drift, :jade] { app.world.toggle_reserve(stop) }
-  app.beat()
-  app
 }
 
 // A player who has let the game run from this page into New Year, and so has the report.
@@ -455,11 +419,6 @@ test "on a screen that doesn't show the game, no key or time changes it, and q s
 
   _ = player.press("q")
   expect player.session.has_quit()
-}
-
-// The lines inside the card on a screen, if there is one.
-fn card_on(screen: Str) -> List<Text> {
-  screen.lines().filter_map(line => "{(try line.split_text("│").get(1)).trim()}")
 }
 
 test "whatever is pressed after a verdict, short of r, it can be had again just as it was given" (

@@ -1,0 +1,16 @@
+// Reads the screen as a player would.
+import extra/tui { Run }
+
+pub fn text_of(runs: [Run]) -> Text { runs.map(run => run.text).join("") }
+
+pub fn single_spaced(text: Str) -> Text { text.words().list().join(" ") }
+
+// The lines inside the card on a screen, if there is one.
+pub fn card_on(screen: Str) -> List<Text> {
+  screen.lines().filter_map(line => "{(try line.split_text("│").get(1)).trim()}")
+}
+
+// The verdict's lines that aren't blank, with single spaces.
+pub fn verdict_on(screen: Str) -> List<Text> {
+  card_on(screen).filter(line => not line.is_empty()).map(line => single_spaced(line))
+}
