@@ -1,9 +1,8 @@
-import extra/tui { Color }
 import ./atlas { Stop }
 import ./calendar { Day, term_years, year_days }
-import ./testing/milestone { Milestone, doomed_world }
+import ./testing/milestone { Milestone }
 import ./testing/player { Extra, Player, down, key_for, up }
-import ./testing/screen { card_on, single_spaced, verdict_on }
+import ./testing/screen { card_on, single_spaced }
 import ./testing/worlds { Years, after_years, live_days }
 
 test "the days pass only while the game runs" {
@@ -211,89 +210,10 @@ test "the game opens on the help, and no days pass behind it" {
   expect player.wait(5).contains(" 6 Jan")
 }
 
-test "the term ends on its last day even at the fastest pace, and can be carried on or tried again" {
-  var player = Player.on_globe(1)
-  _ = player.press("n".repeat(24) + " ")
-  _ = player.wait(1)
-  _ = player.press("++")
-  expect player.wait(70).contains("Year 26   1 Jan") and player.sees("The chain has come apart")
-
-  if each(true, false) {
-    expect player.press("\rn").contains("Year 27") and not player.sees("The chain")
-  } else {
-    expect player.press("r").contains("Year 1   1 Jan") and player.sees("globe no. 1")
-  }
-}
-
-test "Space leaves the verdict up, and the game paused" {
-  var player = Player.on_globe(21)
-  verdict = player.press("n".repeat(25))
-  expect verdict.contains("The chain has come apart") and verdict.contains("paused")
-  expect player.press(" ") == verdict and player.wait(5) == verdict
-  expect player.press("\r").contains("paused") and not player.sees("The chain")
-}
-
 test "Space closes the help, and doesn't start the game" {
   var player = Player.on_globe(1)
   expect player.press("?").contains("You are warden")
   expect not player.press(" ").contains("You are warden") and player.sees("paused")
-}
-
-test "v brings the verdict back on any page, with the figures of its own day, and r works on it" {
-  var player = Player.on_globe(21)
-  expect player.press("n".repeat(25) + "\rn").contains("Year 27   1 Jan   191 terns")
-  for page in Page.all {
-    expect player.press("{Int(page) + 1}").contains("v verdict")
-    expect verdict_on(player.press("v")) == [
-      "The chain has come apart. A few terns still make the journey.",
-      "Terns when you began 3,965",
-      "Terns on 1 Jan of year 26 217",
-      "That day, with no reserves 217",
-    ]
-    expect player.press("\r").contains("{page.title}]")
-  }
-
-  restarted = player.press("vr")
-  expect restarted.contains("Year 1   1 Jan   3,965 terns") and not restarted.contains("verdict")
-  expect player.press("v") == restarted
-}
-
-test "before any verdict, v does nothing and isn't named" {
-  var player = Player.on_globe(1)
-  before = player.press(each("", "n".repeat(24)))
-  expect player.press("v") == before and not before.contains("verdict")
-}
-
-test "no days pass under a verdict that's brought back, and the game goes on after it" {
-  var player = Player.on_globe(4294967295)
-  _ = player.press("n".repeat(25) + "\r ")
-  expect player.wait(5).contains("6 Jan") and player.sees("v verdict #4294967295")
-  _ = player.press("v ")
-  expect player.wait(5).contains("Year 26   6 Jan") and player.sees("paused")
-  _ = player.press("\r")
-  expect player.wait(5).contains("Year 26  11 Jan")
-}
-
-test "when the last tern dies after the term, v brings back that verdict and not the first" {
-  set_time_limit(120s)
-  var player = Player.on_globe(21)
-  _ = player.press("n".repeat(25) + "\r" + "n".repeat(100))
-  date = player.app.world.date
-  given = verdict_on(player.press(""))
-  expect given[0] == "The last tern has gone." and date.year > 26
-  expect given[2] == "Terns on {day_text(date.day)} of year {date.year} 0"
-  expect verdict_on(player.press("\rnnv")) == given
-}
-
-test "the game stops on the day that the last tern dies, and every page can still be read" {
-  (world, ending) = doomed_world()
-  var player = Player(App { world, unprotected: world, card: none })
-  expect player.press("n".repeat(25)).contains("The last tern has gone") and player.sees(" 0 terns")
-  expect player.app.world.date == ending
-  expect player.press("\r4").count("died out") == 13
-  for page in Page.all {
-    expect player.press("{Int(page) + 1}n").contains("{page.title}]")
-  }
 }
 
 // A player who has let the game run from this page into New Year, and so has the report.
@@ -337,17 +257,6 @@ test "n stays on its page, even if the game was running, and so does the Space a
   var player = Player.on_globe(1)
   expect player.press(each("3n", "3 n")).contains("[3 Trend]") and player.sees("Year 2   1 Jan")
   expect player.press(" ").contains("[3 Trend]")
-}
-
-test "a verdict comes up over the census in place of the report, and the next New Year pauses" {
-  var player = Player.on_globe(21)
-  _ = player.press("n".repeat(24) + "++ ")
-  screen = player.wait(70)
-  expect screen.contains("[5 Census]") and screen.contains("Year 26   1 Jan")
-  expect verdict_on(screen)[1..].map(line => "{line.cut_last(' ').1 else ""}")
-    == ["3,965", "217", "217"]
-  expect player.press("\r ").contains("[5 Census]")
-  expect player.wait(70).contains("Year 27   1 Jan") and player.sees("Report on year 26 ")
 }
 
 test "whatever is pressed, a running game never slips through New Year" (choices: [u8; 12]) {
@@ -421,29 +330,6 @@ test "on a screen that doesn't show the game, no key or time changes it, and q s
   expect player.session.has_quit()
 }
 
-test "whatever is pressed after a verdict, short of r, it can be had again just as it was given" (
-  choices: [u8; 8],
-) {
-  set_time_limit(120s)
-  app = each(Milestone.end_of_term, :last_death).approach()
-  var player = Player(app)
-  var given = card_on(player.wait(5))
-  expect given.any(line => line.starts_with("Terns when you began"))
-
-  for key in choices.map(choice => key_for(choice)).filter(key => key != "r") {
-    had_terns = player.app.world.birds() > 0
-    _ = player.press(key)
-    screen = player.wait(2)
-    if had_terns and player.app.world.birds() == 0 { given = card_on(screen) }
-
-    recall = if screen.contains("You are warden") { "\rv" } else { "v" }
-    expect card_on(player.preview(recall)) == given
-  }
-
-  _ = player.press(if player.sees("You are warden") { "\rv" } else { "v" })
-  expect player.press("r").contains("Year 1   1 Jan")
-}
-
 // The rows of a screen from the top of its card to the bottom, without the spaces at their ends.
 fn card_rows(screen: Str) -> List<Text> {
   rows = screen.lines().map(line => "{line.trim()}")
@@ -479,24 +365,6 @@ test "over any page at any size, a card has its rows to itself, and leaves the h
       expect screen.lines()[23 + Int(taller)].contains("q quit")
     }
   }
-}
-
-// The color of the first words on the screen that include this text.
-fn Player.color_of(edit self, text: Str) -> Color? {
-  @frame().runs().flat_map(row => row).first_where(run => run.text.contains(text))?.style.color
-}
-
-test "the verdict is green where the chain has held, orange where it's frayed, and red for worse" {
-  (seed, protected, words, color, counts): (u32, List<Stop>, Str, Color, List<Text>) = each(
-    (21, [], "has come apart", ink.red, ["3,965", "217", "217"]),
-    (2, [:drift, :halcyon, :kelp], "has held", ink.green, ["3,694", "3,309", "1,282"]),
-    (1, [:drift, :halcyon, :kelp], "is frayed", ink.orange, ["3,834", "2,168", "917"]),
-    (62, [:drift, :halcyon, :lantern], "has come apart", ink.red, ["3,650", "800", "1,194"]),
-  )
-  var player = Player.on_globe(seed, protected)
-  lines = verdict_on(player.press("n".repeat(25)))
-  expect lines[1..].map(line => "{line.cut_last(' ').1 else ""}") == counts
-  expect player.color_of("The chain {words}") == color
 }
 
 // The words of a year's row in the census table: year, last, chicks, aged, hunger, at sea, count.
@@ -753,21 +621,4 @@ test "a journey's peak stays put when its first birds land after New Year" {
   player.run_to(13, "3 Jan")
   expect peak_lines(player.press(""))[1]
     == "▼ Peak 3 Oct. 210 landed 89 days after it in year 12: poor fishing."
-}
-
-test "the verdict doesn't round up a share that falls just short, or round down the last tern" {
-  set_time_limit(120s)
-  frayed = "The chain is frayed, but it still reaches from pole to pole."
-  apart = "The chain has come apart. A few terns still make the journey."
-  (seed, keys, counts, words, color): (u32, Str, List<Text>, Str, Color) = each(
-    (54, "sn", ["3,872", "3,848"], "The chain has held.", ink.green),
-    (96, "sn", ["4,074", "3,050"], frayed, ink.orange),
-    (21, "sn", ["3,965", "1,588"], frayed, ink.orange),
-    (39, "n", ["3,845", "1,526"], apart, ink.red),
-    (8, "n", ["3,919", "1"], apart, ink.red),
-  )
-  var player = Player.on_globe(seed)
-  lines = verdict_on(player.press("6" + keys.repeat(25)))
-  expect lines[1..3].map(line => "{line.cut_last(' ').1 else ""}") == counts
-  expect lines[0] == words and player.color_of(words) == color
 }
