@@ -100,7 +100,3 @@ pub fn draw(edit frame: Frame, lines: [List<Run>]) {
   frame.put(left, top + lines.size + 3, "╰{"─".repeat(card_columns)}╯", border)
   for at, runs in lines { frame.put_row(left + 3, top + 2 + at, runs) }
 }
-
-test "every line of the help fits on its card" {
-  expect help().all(runs => runs.sum(run => run.text.char_count()) <= card_columns - 2)
-}

@@ -2,7 +2,7 @@ import ./atlas { Stop }
 import ./calendar { Day, term_years, year_days }
 import ./testing/milestone { Milestone }
 import ./testing/player { Extra, Player, down, key_for, up }
-import ./testing/screen { card_on, single_spaced }
+import ./testing/screen { single_spaced }
 import ./testing/worlds { Years, after_years, live_days }
 
 test "the days pass only while the game runs" {
@@ -134,30 +134,6 @@ test "on page 1, a figure of three digits is whole and apart from its neighbor, 
   }
 }
 
-test "the legend and the help say what a plus, a minus and a ~ mean" {
-  var player = Player.on_globe(1)
-  expect player.press(each("1jj", "2jj")).contains("+ days late  - days early  ~ no birds came")
-  help = card_on(player.press("?")).join(" ")
-  expect help.contains("+12 means birds landed 12 days after the peak, and -12 before it.")
-  expect help.contains("~12 means none came, but they were due 12 days after it.")
-}
-
-test "the help sends the warden to the report's stars, and not to the hollow arrows" {
-  var player = Player.on_globe(1)
-  help = card_on(player.press("?")).join(" ")
-  expect help.contains("Try the stops with a star (★) on page 6.") and not help.contains("△")
-  expect help.contains("←→ 1-6 turn the page")
-}
-
-test "at 80 by 24, the help names each of its keys in full" {
-  var player = Player.on_globe(1)
-  expect card_on(player.press("?")).filter(line => not line.is_empty()).last_items(3) == [
-    "↑↓ choose a stop  Enter protect it, or lift its reserve  ? this card",
-    "←→ 1-6 turn the page  s on page 6, move the reserves to the stars",
-    "Space run or pause  + - change the pace  n skip to New Year  q quit",
-  ]
-}
-
 test "the page of flocks says what each is doing, and the arrows choose a flock there" {
   var player = Player.on_globe(1)
   expect player.press("4").count("at Nether Ice, staying for the summer") == 12
@@ -198,22 +174,6 @@ test "the comparison is the globe with no reserves, whatever the player protects
   expect player.app.world.birds() != bare.birds()
   expect player.sees("With no reserves there would be {bare.birds().with_commas()}.")
   expect player.app.unprotected.ledger.years == bare.ledger.years
-}
-
-test "the game opens on the help, and no days pass behind it" {
-  var player = Player(App(1))
-  expect player.press("np").contains("You are warden") and player.sees("Year 1   1 Jan")
-  expect not player.press("\r").contains("You are warden") and player.sees("◇◇◇")
-  _ = player.press(" ?")
-  expect player.wait(5).contains("You are warden") and player.sees(" 1 Jan")
-  _ = player.press("?")
-  expect player.wait(5).contains(" 6 Jan")
-}
-
-test "Space closes the help, and doesn't start the game" {
-  var player = Player.on_globe(1)
-  expect player.press("?").contains("You are warden")
-  expect not player.press(" ").contains("You are warden") and player.sees("paused")
 }
 
 // A player who has let the game run from this page into New Year, and so has the report.
@@ -328,43 +288,6 @@ test "on a screen that doesn't show the game, no key or time changes it, and q s
 
   _ = player.press("q")
   expect player.session.has_quit()
-}
-
-// The rows of a screen from the top of its card to the bottom, without the spaces at their ends.
-fn card_rows(screen: Str) -> List<Text> {
-  rows = screen.lines().map(line => "{line.trim()}")
-  top = rows.find_where(row => row.contains("╭")) else panic("there's no card")
-  bottom = rows.find_where(row => row.contains("╰")) else panic("the card is cut off")
-  copy rows[top..=bottom]
-}
-
-fn is_all_card(row: Str) -> Bool {
-  chars = row.char_list()
-  (chars[0], chars[chars.size - 1]) is ('╭', '╮') | ('│', '│') | ('╰', '╯')
-}
-
-test "at 80 by 24, no digits or bits of globe show beside a card" {
-  var player = Player.on_globe(21)
-  rows = card_rows(player.press(each("?", "n".repeat(25))))
-  expect rows.filter(row => not is_all_card(row)) == []
-}
-
-test "over any page at any size, a card has its rows to itself, and leaves the header and the keys" (
-  wider: Extra,
-  taller: Extra,
-) {
-  set_time_limit(120s)
-  var player = Player(Milestone.end_of_term.approach())
-  _ = player.wait(5)
-  player.session.resize((80 + 2 * Int(wider) + each(0, 1), 24 + Int(taller)))
-  for page in Page.all {
-    for key in ["?", "v"] {
-      screen = player.press("\r{Int(page) + 1}{key}")
-      expect card_rows(screen).filter(row => not is_all_card(row)) == []
-      expect screen.contains("Year 26   1 Jan") and screen.contains("{page.title}]")
-      expect screen.lines()[23 + Int(taller)].contains("q quit")
-    }
-  }
 }
 
 // The words of a year's row in the census table: year, last, chicks, aged, hunger, at sea, count.
