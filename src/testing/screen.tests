@@ -1,6 +1,10 @@
 // Reads the screen as a player would.
 import extra/tui { Run }
 
+// The rows above and below pages 1 to 5.
+pub const header_rows = 2
+pub const footer_rows = 4
+
 pub fn text_of(runs: [Run]) -> Text { runs.map(run => run.text).join("") }
 
 pub fn single_spaced(text: Str) -> Text { text.words().list().join(" ") }
