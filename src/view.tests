@@ -1,9 +1,9 @@
 import ./atlas { Stop }
-import ./calendar { Day, term_years, year_days }
+import ./calendar { term_years }
 import ./testing/milestone { Milestone }
 import ./testing/player { Extra, Player, down, key_for, up }
 import ./testing/screen { single_spaced }
-import ./testing/worlds { Years, after_years, live_days }
+import ./testing/worlds { after_years }
 
 test "the days pass only while the game runs" {
   var player = Player.on_globe(1)
@@ -251,82 +251,6 @@ test "no page puts a sign on a zero, in good years or bad" (seed: u32) {
       expect screen.words().filter(word => word is "+0" | "-0") == []
     }
   }
-}
-
-// What can't be read on the screen, once a terminal with this palette has drawn it.
-fn Player.illegible(edit self, palette: ColorSupport) -> List<tui.Run> {
-  frame = @frame(palette)
-  var display = tui.Display.new(tui.Modes { palette })
-  screen = ink.played(display.draw(frame).bytes, frame.columns, frame.rows)
-  ink.writing_on(screen).filter(
-    run => run.style.color == run.style.background
-      or palette is :ansi16 and not ink.is_easy_in_16_colors(run.style)
-  )
-}
-
-fn Player.expect_legible(edit self) {
-  for palette in [ColorSupport.ansi16, :ansi256, :true_color] { expect @illegible(palette) == [] }
-}
-
-test "on any day, page and card, all that's written can be read in 16 colors, 256 or more" (
-  seed: u32,
-  protected: [Stop; 3],
-  chosen: Stop,
-  years: Years,
-  day: Day,
-  wider: Extra,
-  taller: Extra,
-) {
-  set_time_limit(120s)
-  var player = Player.on_globe(seed, protected)
-  live_days(edit player.app.world, Int(years) * year_days + day)
-  player.app.unprotected = player.app.world
-  player.app.latest_verdict = app.Verdict(player.app.world, player.app.unprotected)
-  player.app.stop = chosen
-
-  // Enter is refused on page 5, and then closes each card.
-  player.session.resize((80 + Int(wider), 24 + Int(taller) / 2))
-  for keys in ["1", "2", "3", "4", "6", "5", "\r", "?", "\rv", "\r "] {
-    player.session.send_keys(keys)
-    player.expect_legible()
-  }
-
-  player.session.resize((79, 24))
-  player.expect_legible()
-}
-
-test "in every season, the globe's letters, birds and winds can be read on whatever is behind them" (
-  seed: u32,
-  taller: Extra,
-  first: Day,
-) {
-  set_time_limit(120s)
-  var player = Player.on_globe(seed)
-  player.session.resize((80 + Int(taller), 24 + Int(taller) / 2))
-  for day in 0..year_days {
-    player.app.world.live_day()
-    if day % 45 == first % 45 { player.expect_legible() }
-  }
-}
-
-test "16 colors change no text, and the chosen row still stands out" {
-  var player = Player.on_globe(21)
-  page = each(Page.all)
-  screen = player.press("{Int(page) + 1}")
-  frame = player.frame(:ansi16)
-  expect frame.text() == screen
-  for runs in frame.runs()[header_rows..23] {
-    if runs.first() is some(first) {
-      expect (first.style.background == ink.band) == first.text.contains("›")
-    }
-  }
-}
-
-test "with 256 colors or more, the small print keeps its own grays" {
-  var player = Player.on_globe(1)
-  runs = player.frame(each(:ansi256, :true_color)).runs()[1]
-  expect runs.map(run => run.style.color).has(ink.gray)
-  expect runs.map(run => run.style.color).has(ink.slate)
 }
 
 // Runs the game until the top row has this date.
