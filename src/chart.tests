@@ -1,6 +1,7 @@
 import ./calendar { Date, Day }
 import ./food { bloom_growth }
 import ./testing/diary { Diary, Visit, full_diary }
+import ./testing/player { Player }
 import ./testing/screen { text_of }
 import ./testing/worlds { Years, after_years, live_days }
 
@@ -323,5 +324,32 @@ test "the date that's shown for a peak never moves later from one day to the nex
     }
 
     world.live_day()
+  }
+}
+
+test "birds that catch the end of a bloom, and then go hungry, are drawn as hungry" {
+  var player = Player.on_globe(21)
+  expect player.press("n".repeat(19) + "j".repeat(Int(Stop.jade))).contains("Year 20   1 Jan")
+
+  // Where Jade Shelf's landings of February and March are drawn.
+  for (page, size, row, column, cells) in [
+    ("2", (80, 24), 12, 20, 8),
+    ("1", (80, 24), 12, 49, 4),
+    ("2", (160, 46), 26, 26, 20),
+  ] {
+    player.session.resize(size)
+    screen = player.press(page)
+    expect screen.contains("2,235 landed 16 days after it in year 19: poor fishing.")
+    expect screen.lines()[row].pad_end(size.0).char_list()[column..][..cells].has('△')
+  }
+}
+
+test "on page 1, a figure of three digits is whole and apart from its neighbor, at any width" {
+  var player = Player.on_globe(21)
+  _ = player.press("n".repeat(25) + "\rn1")
+  for columns in 80..=160 {
+    player.session.resize((columns, 24))
+    row = player.press("").lines()[3 + Int(Stop.kelp)]
+    expect row.words().list().last_items(2) == ["~37", "+105"]
   }
 }

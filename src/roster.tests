@@ -1,5 +1,6 @@
 import ./calendar { year_days }
 import ./route { sight }
+import ./testing/player { Player }
 import ./testing/screen { single_spaced }
 import ./testing/worlds { with_reserves }
 
@@ -110,4 +111,15 @@ test "whatever the page says of a waiting flock's fat is true of its latest day"
       if words.ends_with("trying in vain to put on fat") { expect not has_gained and not is_full }
     }
   }
+}
+
+test "the page of flocks says what each is doing, and the arrows choose a flock there" {
+  var player = Player.on_globe(1)
+  expect player.press("4").count("at Nether Ice, staying for the summer") == 12
+  expect player.press("j").contains("Azure leaves the south on 26 Feb, and the north on 11 Aug")
+  expect player.sees("▲ Aurora ") and player.sees(" Nether")
+  expect player.press("\r").contains("Choose a stop") and player.sees("◇◇◇")
+  _ = player.press("++ ")
+  expect player.wait(10).contains(" g flight")
+  expect player.press("1").contains("Aurora Cape: open to the fleets")
 }

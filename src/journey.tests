@@ -1,0 +1,53 @@
+// Which year's journey the chart's figures and the lines on a stop go by.
+import ./atlas { Stop }
+import ./calendar { day_text }
+import ./testing/player { Player }
+
+// Runs the game until the top row has this date.
+fn Player.run_to(edit self, year: Size, day: Str) {
+  while @app.world.date.year < year { _ = @press("n") }
+  @app.pace = :slow
+  @app.is_running = true
+  while day_text(@app.world.date.day) != day { @app.beat() }
+  expect @press(" ").contains("Year {year}  {day.pad_start(6)}")
+}
+
+// The two figures of the chosen stop's row, on page 1 or 2.
+fn chosen_figures(screen: Str) -> Text {
+  row = screen.lines().first_where(line => line.contains("›")) else panic("no stop is chosen")
+  row.words().list().last_items(2).join(" ")
+}
+
+fn peak_lines(screen: Str) -> List<Text> {
+  screen.lines().filter(line => line.contains(" Peak ")).map(line => "{line.trim()}")
+}
+
+test "a journey with no birds keeps its own year's peak, until the next birds are 60 days overdue" {
+  var player = Player.on_globe(1)
+  _ = player.press("kk")
+  north_in_10 = "▲ Peak 4 Mar. No northbound birds came in year 10."
+  for (year, day, figures, north) in [
+    (10, "30 Dec", "~3 ~3", north_in_10),
+    (11, "1 Jan", "~3 ~3", north_in_10),
+    (11, "6 May", "~3 ~3", north_in_10),
+    (11, "7 May", "~7 ~3", "▲ Peak 30 Feb. No northbound birds came in year 11."),
+  ] {
+    player.run_to(year, day)
+    for page in ["1", "2"] { expect chosen_figures(player.press(page)) == figures }
+    for page in ["1", "2", "3"] {
+      expect peak_lines(player.press(page))
+        == [north, "▼ Peak 19 Oct. No southbound birds came in year 10."]
+    }
+  }
+}
+
+test "a journey's peak stays put when its first birds land after New Year" {
+  var player = Player.on_globe(5)
+  player.run_to(13, "1 Jan")
+  screen = player.press("2" + "j".repeat(Int(Stop.kelp)))
+  expect chosen_figures(screen).ends_with(" ~7")
+  expect peak_lines(screen)[1] == "▼ Peak 3 Oct. No southbound birds came in year 12."
+  player.run_to(13, "3 Jan")
+  expect peak_lines(player.press(""))[1]
+    == "▼ Peak 3 Oct. 210 landed 89 days after it in year 12: poor fishing."
+}
