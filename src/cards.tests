@@ -33,6 +33,19 @@ test "Space closes the help, and doesn't start the game" {
   expect not player.press(" ").contains("You are warden") and player.sees("paused")
 }
 
+test "Esc closes either card, and leaves the game paused" {
+  var player = Player(App(21))
+  expect player.sees("You are warden")
+  first = player.press("\x1b")
+  expect card_on(first) == [] and first.contains("[1 Globe]")
+  expect first.contains("Year 1   1 Jan") and first.contains("paused")
+
+  expect player.press("n".repeat(25)).contains("Terns when you began")
+  last = player.press("\x1b")
+  expect card_on(last) == [] and last.contains("[5 Census]") and last.contains("paused")
+  expect last.lines()[1].contains("v verdict")
+}
+
 test "the legend and the help say what a plus, a minus and a ~ mean" {
   var player = Player.on_globe(1)
   expect player.press(each("1jj", "2jj")).contains("+ days late  - days early  ~ no birds came")

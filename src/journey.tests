@@ -2,6 +2,7 @@
 import ./atlas { Stop }
 import ./calendar { day_text }
 import ./testing/player { Player }
+import ./testing/screen { chosen_row }
 
 // Runs the game until the top row has this date.
 fn Player.run_to(edit self, year: Size, day: Str) {
@@ -13,10 +14,7 @@ fn Player.run_to(edit self, year: Size, day: Str) {
 }
 
 // The two figures of the chosen stop's row, on page 1 or 2.
-fn chosen_figures(screen: Str) -> Text {
-  row = screen.lines().first_where(line => line.contains("›")) else panic("no stop is chosen")
-  row.words().list().last_items(2).join(" ")
-}
+fn chosen_figures(screen: Str) -> Text { chosen_row(screen).words().list().last_items(2).join(" ") }
 
 fn peak_lines(screen: Str) -> List<Text> {
   screen.lines().filter(line => line.contains(" Peak ")).map(line => "{line.trim()}")
@@ -50,4 +48,21 @@ test "a journey's peak stays put when its first birds land after New Year" {
   player.run_to(13, "3 Jan")
   expect peak_lines(player.press(""))[1]
     == "▼ Peak 3 Oct. 210 landed 89 days after it in year 12: poor fishing."
+}
+
+test "on the first day, the latest journey is year 0's" {
+  var player = Player.on_globe(21)
+  cold = player.press("2jj")
+  expect peak_lines(cold)[1]
+    == "▼ Peak 22 Aug. 2,273 landed 0 days after it in year 0: good fishing."
+  expect chosen_figures(cold) == "~0 0"
+  expect peak_lines(player.press("j"))[0]
+    == "▲ Peak 25 Apr. 1,175 landed 1 day before it in year 0: good fishing."
+}
+
+test "a home's ~ figure is negative, since birds are due there before its peak" {
+  var player = Player.on_globe(37)
+  screen = player.press("n".repeat(25) + "\rn\rnn2")
+  expect screen.contains("Year 28   1 Jan") and chosen_row(screen).ends_with(" ~-31")
+  expect chosen_row(player.press("k")).ends_with(" ~-33")
 }

@@ -1,4 +1,5 @@
 import ./testing/player { Player }
+import ./testing/screen { lines_below }
 import ./testing/worlds { after_years }
 
 // The words of a year's row in the census table: year, last, chicks, aged, hunger, at sea, count.
@@ -43,4 +44,18 @@ test "the comparison is the globe with no reserves, whatever the player protects
   expect player.app.world.birds() != bare.birds()
   expect player.sees("With no reserves there would be {bare.birds().with_commas()}.")
   expect player.app.unprotected.ledger.years == bare.ledger.years
+}
+
+test "the year so far counts the chicks once they've fledged, and j has nothing to choose" {
+  var player = Player.on_globe(21)
+  _ = player.press("5 ")
+  before = player.wait(210)
+  expect before.contains("Year 1   1 Aug")
+  expect lines_below(before)[0] == "This year so far: 3,965 + 0 chicks - 317 lost = 3,648"
+  after = player.wait(1)
+  expect after.contains("Year 1   2 Aug")
+  expect lines_below(after)[0] == "This year so far: 3,965 + 726 chicks - 319 lost = 4,372"
+
+  paused = player.press(" ")
+  expect paused.contains("paused") and player.press("j") == paused
 }

@@ -1,7 +1,7 @@
 import ./calendar { year_days }
 import ./route { sight }
 import ./testing/player { Player }
-import ./testing/screen { single_spaced }
+import ./testing/screen { chosen_row, lines_below, single_spaced }
 import ./testing/worlds { with_reserves }
 
 // This keeps its own diary of where each flock has been, and reads the page as a player would.
@@ -122,4 +122,23 @@ test "the page of flocks says what each is doing, and the arrows choose a flock 
   _ = player.press("++ ")
   expect player.wait(10).contains(" g flight")
   expect player.press("1").contains("Aurora Cape: open to the fleets")
+}
+
+test "a line of memories has whole names if they fit, and otherwise four letters of each" {
+  var player = Player.on_globe(21)
+  expect lines_below(player.press("n".repeat(12) + "4"))[1]
+    == "▲ Aurora Bramble Cold Ember Fathom Glass Halcyon Indigo Jade Kelp Lantern Mist"
+  expect lines_below(player.press("j"))[1..] == [
+    "▲ Auro Bram Cold Drif Embe Fath Glas Halc Indi Jade Kelp Lant Mist",
+    "▼ Drift Fathom Halcyon Jade Lantern Nether",
+  ]
+}
+
+test "a flock in flight shows where it's bound, and one that has died out can still be chosen" {
+  var player = Player.on_globe(21)
+  expect single_spaced(player.press("n".repeat(25) + "\r4").lines()[6])
+    == "Copper 4 ■■···· 19 g ▼ Mist Haven, in sight, a 19 g flight"
+  screen = player.press("k")
+  expect chosen_row(screen) == "› Teal 0 died out"
+  expect lines_below(screen) == ["Teal has died out."]
 }

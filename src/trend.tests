@@ -1,3 +1,5 @@
+import ./testing/player { Player }
+import ./testing/screen { single_spaced }
 import ./testing/worlds { after_years }
 
 test "every day gets a row of the chart" (first: i16, second: i16, extra_rows: u8) {
@@ -35,4 +37,13 @@ test "each year's peak and landing are drawn beside their dates" {
     // A landing in the peak's row covers it.
     expect (column.find('●') else landing_row) == peak / days_per_row
   }
+}
+
+test "a home has one chart, and another stop has two, with the northbound one on the left" {
+  var player = Player.on_globe(21)
+  north = "● bloom peaks ▲ northbound landings"
+  expect single_spaced(player.press("n".repeat(25) + "\rnnnnn3").lines()[2]) == north
+  mist = player.press("kk")
+  expect mist.contains("Mist Haven: open to the fleets")
+  expect single_spaced(mist.lines()[2]) == "{north} ● bloom peaks ▼ southbound landings"
 }

@@ -136,7 +136,20 @@ test "the verdict doesn't round up a share that falls just short, or round down 
   expect lines[0] == words and player.color_of(words) == color
 }
 
-// Bringing it back.
+// Bringing it back, and trying again.
+
+test "after a term in which the terns thrive, r starts the globe afresh, but with no help" {
+  var player = Player.on_globe(19)
+  lines = verdict_on(player.press("++6jjj" + "sn".repeat(25)))
+  words = "The chain has held, and the terns are thriving."
+  expect lines[0] == words and player.color_of(words) == ink.green
+  expect counts_in(lines) == ["3,788", "4,315", "370"]
+
+  screen = player.press("r")
+  expect screen.contains("Year 1   1 Jan   3,788 terns   ◇◇◇") and screen.contains("paused")
+  expect screen.contains("[1 Globe]") and screen.contains("Aurora Cape: open to the fleets")
+  expect card_on(screen) == [] and player.press(" ").contains("steady")
+}
 
 test "v brings the verdict back on any page, with the figures of its own day, and r works on it" {
   var player = Player.on_globe(21)
