@@ -1,7 +1,7 @@
 // The chart of arrivals against blooms: a row for each stop, across the last twelve months.
 import extra/tui { Color, Frame, Run }
 import ./atlas { Heading, Stop, stop_count }
-import ./calendar { day_text, months, year_days }
+import ./calendar { months, year_days }
 import ./food { Catch }
 import ./ink
 import ./survey { Landing, Passage }
@@ -143,7 +143,7 @@ fn bloom_color(height: Int) -> Color {
 }
 
 // The peak that a stop's figure and its line go by, whether or not any birds came.
-fn latest_peak(world: World, stop: Stop, heading: Heading) -> Int {
+pub fn latest_peak(world: World, stop: Stop, heading: Heading) -> Int {
   world.atlas.peak_day(stop, heading, world.survey.latest_year(stop, heading, world.date))
 }
 
@@ -172,51 +172,4 @@ fn lateness(
   }
 
   ink.run(ink.signed(came.days_late).pad_start(width), ink.fare(came.catch_rate).color, background)
-}
-
-// Up to three lines on one stop: its protection, and its latest passage each way.
-pub fn describe(world: World, stop: Stop) -> List<List<Run>> {
-  var lines: List<List<Run>> = [describe_protection(world, stop)]
-  for heading in Heading.all {
-    if heading.calls_at(stop) { lines.push(describe_passage(world, stop, heading)) }
-  }
-
-  lines
-}
-
-pub fn describe_protection(world: World, stop: Stop) -> List<Run> {
-  protection = match world.reserves.standing(stop) {
-    none => "open to the fleets"
-    some(:new) => "a new reserve"
-    some(:fixed) => "a reserve until New Year"
-    some(:movable) => "a reserve, free to move"
-  }
-
-  year = world.date.year
-  shift =
-    world.atlas.peak_tenths(stop, :north, year) - world.atlas.peak_tenths(stop, :north, year + 1)
-  [
-    ink.run(stop.title, if world.reserves.covers(stop) { ink.gold } else { ink.white }),
-    ink.run(
-      ": {protection}. Next year it blooms {shift / 10}.{shift % 10} days earlier.",
-      ink.gray,
-    ),
-  ]
-}
-
-fn describe_passage(world: World, stop: Stop, heading: Heading) -> List<Run> {
-  year = world.survey.latest_year(stop, heading, world.date)
-  peak = latest_peak(world, stop, heading)
-  opening = ink.run("{ink.arrow(heading)} Peak {day_text(peak)}. ", ink.gray)
-  came = world.survey.passage(stop, heading, year)
-    else return [opening, ink.run("No {heading.name}bound birds came in year {year}.", ink.gray)]
-
-  fare = ink.fare(came.catch_rate)
-  gap = came.days_late.abs().with_noun("day", "days")
-  side = if came.days_late < 0 { "before" } else { "after" }
-  [
-    opening,
-    ink.run("{came.birds.with_commas()} landed {gap} {side} it in year {year}: ", ink.gray),
-    ink.run("{fare.name} fishing.", fare.color),
-  ]
 }

@@ -1,9 +1,9 @@
-import ./calendar { Date, Day }
+import ./calendar { Date, Day, day_text }
 import ./food { bloom_growth }
+import ./stop_lines { journey_line }
 import ./testing/diary { Diary, Visit, full_diary }
 import ./testing/player { Player }
-import ./testing/screen { text_of }
-import ./testing/worlds { Years, after_years, live_days }
+import ./testing/worlds { Years, after_years, drifted_world, live_days }
 
 fn row_of(world: World, stop: Stop, size: (Int, Int)) -> Text {
   var frame = ink.blank(size.0, size.1)
@@ -36,13 +36,6 @@ test "years later, a stop whose bloom has moved shows hungry birds, and how late
     row = row_of(world, stop, (80, 18))
     expect row.contains("△") and row.contains(ink.signed(passage.days_late))
   }
-}
-
-// Globe 1 in the autumn of year 12, when some blooms have left their birds behind.
-fn drifted_world() -> World {
-  var world = after_years(11, 1)
-  live_days(edit world, 260)
-  world
 }
 
 test "each cell of a tall chart shows the food and the landings of its own days" {
@@ -83,21 +76,6 @@ test "where no birds came, the chart says how far the bloom has moved from their
   }
 }
 
-test "a stop's description says whether the birds landed before its peak or after it" {
-  world = drifted_world()
-  var sides = Set<Text>()
-  for stop in Stop.all {
-    passage = world.survey.latest(stop, :north, world.date) else continue
-    if passage.days_late.abs() < 2 { continue }
-    side = if passage.days_late > 0 { "after" } else { "before" }
-    sides.add(side)
-    gap = "landed {passage.days_late.abs()} days {side} it in year 12"
-    expect text_of(describe_passage(world, stop, :north)).contains(gap)
-  }
-
-  expect sides.size == 2
-}
-
 // Finds the day near the birds' timetable on which most food grows. Of two, it's the later.
 fn richest_day(world: World, stop: Stop, heading: Heading, year: Size) -> Int {
   due = heading.due_day(stop)
@@ -119,22 +97,9 @@ test "the date that's shown for a peak is when most food grows, and it never get
       for heading in Heading.all.filter(heading => heading.calls_at(stop)) {
         year = world.date.year - 1  // It's New Year, so the latest journey is last year's.
         peak = richest_day(world, stop, heading, year)
-        expect text_of(describe_passage(world, stop, heading)).contains("Peak {day_text(peak)}.")
+        expect journey_line(world, stop, heading).contains("Peak {day_text(peak)}.")
         expect peak <= richest_day(world, stop, heading, year - 1)
       }
-    }
-  }
-}
-
-test "the shift that's promised for next year is how far each of the stop's blooms then moves" {
-  world = after_years(each(0, 12), 1)
-  year = world.date.year
-  for stop in Stop.all {
-    for heading in Heading.all {
-      tenths = world.atlas.peak_tenths(stop, heading, year)
-        - world.atlas.peak_tenths(stop, heading, year + 1)
-      days = (F64(tenths) / 10.0).to_fixed(1)
-      expect text_of(describe(world, stop)[0]).ends_with("it blooms {days} days earlier.")
     }
   }
 }
@@ -218,7 +183,7 @@ fn Diary.hidden_breaks(self) -> List<Stop> {
 }
 
 fn Diary.tells_of_charted_hunger(self, stop: Stop, heading: Heading) -> Bool {
-  line = text_of(describe_passage(@world, stop, heading))
+  line = journey_line(@world, stop, heading)
   var landed = 0
   for visit in @visits {
     if visit.stop != stop or visit.heading != heading or not visit.is_charted(@world.date) {
@@ -283,7 +248,7 @@ test "on every day, each line and each ~ goes by the peak of the latest journey,
       for heading in Heading.all.filter(heading => heading.calls_at(stop)) {
         year = diary.latest_journey(stop, heading)
         peak = diary.world.atlas.peak_day(stop, heading, year)
-        line = text_of(describe_passage(diary.world, stop, heading))
+        line = journey_line(diary.world, stop, heading)
         expect line.contains("Peak {day_text(peak)}.")
         if line.contains(" landed ") {
           expect line.contains(" it in year {year}: ")
@@ -317,7 +282,7 @@ test "the date that's shown for a peak never moves later from one day to the nex
   for _ in 0..2 * year_days {
     for stop in Stop.all {
       for heading in Heading.all.filter(heading => heading.calls_at(stop)) {
-        peak = peak_in(text_of(describe_passage(world, stop, heading)))
+        peak = peak_in(journey_line(world, stop, heading))
         if shown.get((stop, heading)) is some(yesterday) { expect peak <= yesterday }
         shown[(stop, heading)] = peak
       }

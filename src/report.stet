@@ -2,10 +2,10 @@
 import extra/tui { Color, Frame, Run }
 import ./atlas { Stop, stop_count }
 import ./caution
-import ./chart
 import ./ink
 import ./logbook { Crossing, Entry, Report, late_days }
 import ./stars
+import ./stop_lines
 import ./world { World }
 
 table Figure | title: Str | color: Color {
@@ -42,7 +42,7 @@ pub fn draw(edit frame: Frame, world: World, year: Size, selected: Stop) {
   below = top + table_rows
   draw_legend(edit frame, below)
   caution.draw(edit frame, below + 2, selected)
-  frame.put_row(1, below + 3, chart.describe_protection(world, selected))
+  frame.put_row(1, below + 3, stop_lines.describe_protection(world, selected))
 
   crossings = world.logbook.reports[year].entry(selected).crossings()
   for at, runs in fit_crossings(crossings, frame.columns - 2, frame.rows - below - 4) {

@@ -13,6 +13,7 @@ import ./register
 import ./report
 import ./reserves { max_reserves }
 import ./roster
+import ./stop_lines
 import ./trend
 
 const min_columns = 80
@@ -110,7 +111,7 @@ fn draw(edit frame: Frame, app: App) {
 
   lines = match app.page.subject {
     :stop if app.page is :report => []
-    :stop => chart.describe(app.world, app.stop)
+    :stop => stop_lines.describe(app.world, app.stop)
     :flock => roster.describe(app.world, app.flock)
     :year => register.describe(app.world.ledger, app.world.birds(), app.unprotected.birds())
   }

@@ -23,3 +23,10 @@ pub fn after_years(years: Int, seed: u32, protected: [Stop] = []) -> World {
   live_days(edit world, years * year_days)
   world
 }
+
+// Globe 1 in the autumn of year 12, when some blooms have left their birds behind.
+pub fn drifted_world() -> World {
+  var world = after_years(11, 1)
+  live_days(edit world, 260)
+  world
+}
