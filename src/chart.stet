@@ -4,7 +4,8 @@ import ./atlas { Heading, Stop, stop_count }
 import ./calendar { months, year_days }
 import ./food { Catch }
 import ./ink
-import ./survey { Landing, Passage }
+import ./journey { Journey, latest_journey }
+import ./survey { Landing }
 import ./world { World }
 
 // The chart needs this many columns, at two for each month.
@@ -88,10 +89,8 @@ fn draw_stop(edit frame: Frame, layout: Layout, world: World, stop: Stop, is_sel
 
   for heading in Heading.all {
     if not heading.calls_at(stop) { continue }
-    passage = world.survey.latest(stop, heading, world.date)
-    frame.put_row(layout.figures_column(heading), row, [
-      lateness(world, stop, heading, passage, layout, background),
-    ])
+    figure = lateness(latest_journey(world, stop, heading), layout, background)
+    frame.put_row(layout.figures_column(heading), row, [figure])
   }
 
   // On a tall chart the landings go under the blooms, and otherwise over them.
@@ -142,32 +141,11 @@ fn bloom_color(height: Int) -> Color {
   :rgb(u8(22 + 7 * height), u8(72 + 17 * height), u8(76 + 10 * height))
 }
 
-// The peak that a stop's figure and its line go by, whether or not any birds came.
-pub fn latest_peak(world: World, stop: Stop, heading: Heading) -> Int {
-  world.atlas.peak_day(stop, heading, world.survey.latest_year(stop, heading, world.date))
-}
-
-// Lives a day, after which the date that's shown for a peak is the same or earlier.
-pub fn peak_never_moves_later(edit world: World, stop: Stop, heading: Heading) -> Bool {
-  claim result
-
-  shown = latest_peak(world, stop, heading)
-  world.live_day()
-  latest_peak(world, stop, heading) <= shown
-}
-
 // How late the birds were for a bloom. If none came, it's how late their timetable would make them.
-fn lateness(
-  world: World,
-  stop: Stop,
-  heading: Heading,
-  passage: Passage?,
-  layout: Layout,
-  background: Color,
-) -> Run {
+fn lateness(journey: Journey, layout: Layout, background: Color) -> Run {
   width = if layout.is_wide { 7 } else { 4 }
-  came = passage else {
-    days = heading.due_day(stop) - latest_peak(world, stop, heading)
+  came = journey.passage else {
+    days = journey.due_day - journey.peak_day
     return ink.run("~{days}".pad_start(width), ink.slate, background)
   }
 

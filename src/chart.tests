@@ -27,12 +27,12 @@ test "a landing is drawn in its month" {
 test "years later, a stop whose bloom has moved shows hungry birds, and how late they were" {
   world = after_years(20, 1)
   broken = Stop.all.filter(
-    stop => world.survey.latest(stop, :north, world.date) is some(passage)
+    stop => latest_journey(world, stop, :north).passage is some(passage)
       and ink.fare(passage.catch_rate) is :poor
   )
   expect not broken.is_empty()
   for stop in broken {
-    passage = world.survey.latest(stop, :north, world.date) else panic("it was just found")
+    passage = latest_journey(world, stop, :north).passage else panic("it was just found")
     row = row_of(world, stop, (80, 18))
     expect row.contains("△") and row.contains(ink.signed(passage.days_late))
   }
@@ -69,9 +69,9 @@ test "where no birds came, the chart says how far the bloom has moved from their
   layout = Layout(ink.blank(80, 18))
   for stop in Stop.all.filter(stop => not stop.is_home()) {
     for heading in Heading.all {
-      year = world.survey.latest_year(stop, heading, world.date)
-      days = heading.due_day(stop) - richest_day(world, stop, heading, year)
-      expect lateness(world, stop, heading, none, layout, ink.night).text.trim() == "~{days}"
+      journey = Journey { ..latest_journey(world, stop, heading), passage: none }
+      days = heading.due_day(stop) - richest_day(world, stop, heading, journey.year)
+      expect lateness(journey, layout, ink.night).text.trim() == "~{days}"
     }
   }
 }
@@ -224,7 +224,7 @@ test "the line doesn't blame a journey for a flock that has been stranded since 
 
 // The year of the latest journey that has brought birds here, or is 60 days overdue. A journey is
 // over by the New Year after it, whatever became of it.
-fn Diary.latest_journey(self, stop: Stop, heading: Heading) -> Size {
+fn Diary.latest_year(self, stop: Stop, heading: Heading) -> Size {
   today = @world.date
   has_come = @visits.last_where(visit => visit.stop == stop and visit.heading == heading)
       is some(visit)
@@ -246,7 +246,7 @@ test "on every day, each line and each ~ goes by the peak of the latest journey,
     rows = frame.text().lines().map(row => row.pad_end(80).char_list())
     for stop in Stop.all {
       for heading in Heading.all.filter(heading => heading.calls_at(stop)) {
-        year = diary.latest_journey(stop, heading)
+        year = diary.latest_year(stop, heading)
         peak = diary.world.atlas.peak_day(stop, heading, year)
         line = journey_line(diary.world, stop, heading)
         expect line.contains("Peak {day_text(peak)}.")

@@ -1,8 +1,8 @@
 // Which year's journey the chart's figures and the lines on a stop go by.
-import ./atlas { Stop }
-import ./calendar { day_text }
+import ./calendar { Date, day_text }
 import ./testing/player { Player }
 import ./testing/screen { chosen_row }
+import ./testing/worlds { live_days }
 
 // Runs the game until the top row has this date.
 fn Player.run_to(edit self, year: Size, day: Str) {
@@ -65,4 +65,13 @@ test "a home's ~ figure is negative, since birds are due there before its peak" 
   screen = player.press("n".repeat(25) + "\rn\rnn2")
   expect screen.contains("Year 28   1 Jan") and chosen_row(screen).ends_with(" ~-31")
   expect chosen_row(player.press("k")).ends_with(" ~-33")
+}
+
+test "the latest journey is last year's until this year's birds have come, or are overdue" {
+  var world = World(1)
+  expect latest_journey(world, :aurora, :north) is Journey { year: 0, passage: some(_), .. }
+  expect world.survey.latest_year(:aurora, :north, Date { year: 1, day: 300 }) == 1
+  expect world.survey.passage(:aurora, :north, 1) is none
+  live_days(edit world, 180)
+  expect latest_journey(world, :aurora, :north) is Journey { year: 1, passage: some(_), .. }
 }

@@ -2,15 +2,15 @@
 import extra/tui { Run }
 import ./atlas { Heading, Stop }
 import ./calendar { day_text }
-import ./chart { latest_peak }
 import ./ink
+import ./journey { Journey, latest_journey }
 import ./world { World }
 
-// Up to three lines on one stop: its protection, and its latest passage each way.
+// Up to three lines on one stop: its protection, and its latest journey each way.
 pub fn describe(world: World, stop: Stop) -> List<List<Run>> {
   var lines: List<List<Run>> = [describe_protection(world, stop)]
   for heading in Heading.all {
-    if heading.calls_at(stop) { lines.push(describe_passage(world, stop, heading)) }
+    if heading.calls_at(stop) { lines.push(describe_journey(world, stop, heading)) }
   }
 
   lines
@@ -36,11 +36,10 @@ pub fn describe_protection(world: World, stop: Stop) -> List<Run> {
   ]
 }
 
-fn describe_passage(world: World, stop: Stop, heading: Heading) -> List<Run> {
-  year = world.survey.latest_year(stop, heading, world.date)
-  peak = latest_peak(world, stop, heading)
-  opening = ink.run("{ink.arrow(heading)} Peak {day_text(peak)}. ", ink.gray)
-  came = world.survey.passage(stop, heading, year)
+fn describe_journey(world: World, stop: Stop, heading: Heading) -> List<Run> {
+  Journey { year, peak_day, passage, .. } = latest_journey(world, stop, heading)
+  opening = ink.run("{ink.arrow(heading)} Peak {day_text(peak_day)}. ", ink.gray)
+  came = passage
     else return [opening, ink.run("No {heading.name}bound birds came in year {year}.", ink.gray)]
 
   fare = ink.fare(came.catch_rate)

@@ -2,14 +2,14 @@ import ./testing/screen { text_of }
 import ./testing/worlds { after_years, drifted_world }
 
 pub fn journey_line(world: World, stop: Stop, heading: Heading) -> Text {
-  text_of(describe_passage(world, stop, heading))
+  text_of(describe_journey(world, stop, heading))
 }
 
 test "a stop's description says whether the birds landed before its peak or after it" {
   world = drifted_world()
   var sides = Set<Text>()
   for stop in Stop.all {
-    passage = world.survey.latest(stop, :north, world.date) else continue
+    passage = latest_journey(world, stop, :north).passage else continue
     if passage.days_late.abs() < 2 { continue }
     side = if passage.days_late > 0 { "after" } else { "before" }
     sides.add(side)

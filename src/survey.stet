@@ -32,7 +32,7 @@ data Tally { birds: Size = 0, days_late: Int = 0, haul: Haul = Haul {} }
 
 // One journey at one stop: how many birds landed, how long after the bloom's peak on average, and
 // how good the fishing was while they stayed.
-pub data Passage { year: Size, birds: Size, days_late: Int, catch_rate: Catch }
+pub data Passage { birds: Size, days_late: Int, catch_rate: Catch }
 
 pub type Survey {
   // The last twelve months' landings, and the fishing at each stop on each of those days.
@@ -117,7 +117,6 @@ pub fn Survey.passage(self, stop: Stop, heading: Heading, year: Int) -> Passage?
   tally = (try @tallies.get(year))[Int(heading)][Int(stop)]
   if tally.birds == 0 { return none }
   Passage {
-    year,
     birds: tally.birds,
     days_late: (2 * tally.days_late + tally.birds).floor_div(2 * tally.birds),
     catch_rate: tally.haul.catch_rate(),
@@ -125,12 +124,8 @@ pub fn Survey.passage(self, stop: Stop, heading: Heading, year: Int) -> Passage?
 }
 
 // The year of the latest journey. That's last year until this year's birds land, or are overdue.
+// The pages get it from `latest_journey`, along with that year's peak and passage.
 pub fn Survey.latest_year(self, stop: Stop, heading: Heading, today: Date) -> Int {
   is_overdue = today.day >= heading.due_day(stop) + 60
   if @has_landings(stop, heading, today.year) or is_overdue { today.year } else { today.year - 1 }
-}
-
-// The latest journey's passage, or none if it brought no birds here.
-pub fn Survey.latest(self, stop: Stop, heading: Heading, today: Date) -> Passage? {
-  @passage(stop, heading, @latest_year(stop, heading, today))
 }

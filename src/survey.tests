@@ -1,7 +1,7 @@
 import ./atlas { per_stop }
 import ./flock { Stay }
 import ./food { bloom_growth }
-import ./testing/worlds { after_years, live_days, with_reserves }
+import ./testing/worlds { after_years, with_reserves }
 import ./world { World }
 
 test "the survey agrees with a diary of every landing" {
@@ -118,14 +118,6 @@ test "a passage's fishing is that of its own landings, whatever dates their stay
       expect survey.passage(stop, heading, 2)?.catch_rate == average
     }
   }
-}
-
-test "the latest passage is last year's until this year's birds have come, or are overdue" {
-  var world = World(1)
-  expect world.survey.latest(:aurora, :north, world.date)?.year == 0
-  expect world.survey.latest(:aurora, :north, Date { year: 1, day: 300 }) is none
-  live_days(edit world, 180)
-  expect world.survey.latest(:aurora, :north, world.date)?.year == 1
 }
 
 test "birds that land more than half a year after a bloom count as late, and not as early" {
