@@ -1,8 +1,13 @@
 // Which year's journey the chart's figures and the lines on a stop go by.
-import ./calendar { Date, day_text }
+import ./calendar { Date, day_text, months, year_days }
+import ./chart
+import ./food { bloom_growth }
+import ./ink
+import ./stop_lines { journey_line }
+import ./testing/diary { Diary, full_diary }
 import ./testing/player { Player }
 import ./testing/screen { chosen_row }
-import ./testing/worlds { live_days }
+import ./testing/worlds { Years, live_days }
 
 // Runs the game until the top row has this date.
 fn Player.run_to(edit self, year: Size, day: Str) {
@@ -74,4 +79,102 @@ test "the latest journey is last year's until this year's birds have come, or ar
   expect world.survey.passage(:aurora, :north, 1) is none
   live_days(edit world, 180)
   expect latest_journey(world, :aurora, :north) is Journey { year: 1, passage: some(_), .. }
+}
+
+// Finds the day near the birds' timetable on which most food grows. Of two, it's the later.
+pub fn richest_day(world: World, stop: Stop, heading: Heading, year: Size) -> Int {
+  due = heading.due_day(stop)
+  last = if stop.is_home() { due + 50 } else { due }
+  var best = 0, most = 0
+  for day in last - 50..=last {
+    growth = bloom_growth(world.atlas, stop, Date { year, day: day.floor_mod(year_days) })
+    if growth >= most { (best, most) = (day, growth) }
+  }
+
+  best
+}
+
+test "the date that's shown for a peak is when most food grows, and it never gets later" {
+  var world = World(each(1, 2))
+  for _ in 0..8 {
+    live_days(edit world, year_days)
+    for stop in Stop.all {
+      for heading in Heading.all.filter(heading => heading.calls_at(stop)) {
+        year = world.date.year - 1  // It's New Year, so the latest journey is last year's.
+        peak = richest_day(world, stop, heading, year)
+        expect journey_line(world, stop, heading).contains("Peak {day_text(peak)}.")
+        expect peak <= richest_day(world, stop, heading, year - 1)
+      }
+    }
+  }
+}
+
+// The year of the latest journey that has brought birds here, or is 60 days overdue. A journey is
+// over by the New Year after it, whatever became of it.
+fn Diary.latest_year(self, stop: Stop, heading: Heading) -> Size {
+  today = @world.date
+  has_come = @visits.last_where(visit => visit.stop == stop and visit.heading == heading)
+      is some(visit)
+    and visit.landed.year == today.year
+    and (heading is :north or visit.landed.day >= 180)
+  if has_come or today.day - heading.due_day(stop) >= 60 { today.year } else { today.year - 1 }
+}
+
+test "on every day, each line and each ~ goes by the peak of the latest journey, and names its year" (
+  seed: u32,
+  protected: [Stop; 3],
+  years: Years,
+) {
+  set_time_limit(120s)
+  var diary = full_diary(seed, protected, years)
+  for _ in 0..year_days {
+    var frame = ink.blank(80, 18)
+    chart.draw(edit frame, diary.world, :aurora)
+    rows = frame.text().lines().map(row => row.pad_end(80).char_list())
+    for stop in Stop.all {
+      for heading in Heading.all.filter(heading => heading.calls_at(stop)) {
+        year = diary.latest_year(stop, heading)
+        peak = diary.world.atlas.peak_day(stop, heading, year)
+        line = journey_line(diary.world, stop, heading)
+        expect line.contains("Peak {day_text(peak)}.")
+        if line.contains(" landed ") {
+          expect line.contains(" it in year {year}: ")
+        } else {
+          expect line.ends_with("No {heading.name}bound birds came in year {year}.")
+          expect rows[1 + Int(stop)][64 + 7 * Int(heading)..][..7]
+            == "~{heading.due_day(stop) - peak}".pad_start(7).char_list()
+        }
+      }
+    }
+
+    diary.live(1)
+  }
+}
+
+// The day of the year that a line gives for its peak.
+fn peak_in(line: Str) -> Int {
+  words = line.words().list()
+  day = words[2].to_int() else panic("{line} has no day")
+  month = months.find(words[3].trim_suffix(".")) else panic("{line} has no month")
+  30 * month + day - 1
+}
+
+test "the date that's shown for a peak never moves later from one day to the next" (
+  seed: u32,
+  years: Years,
+) {
+  set_time_limit(120s)
+  var world = World(seed), shown = Map<(Stop, Heading), Int>()
+  live_days(edit world, (1 + Int(years)) * year_days - 1)
+  for _ in 0..2 * year_days {
+    for stop in Stop.all {
+      for heading in Heading.all.filter(heading => heading.calls_at(stop)) {
+        peak = peak_in(journey_line(world, stop, heading))
+        if shown.get((stop, heading)) is some(yesterday) { expect peak <= yesterday }
+        shown[(stop, heading)] = peak
+      }
+    }
+
+    world.live_day()
+  }
 }
