@@ -95,11 +95,10 @@ fn draw_stop(edit frame: Frame, layout: Layout, world: World, stop: Stop, is_sel
 
   // On a tall chart the landings go under the blooms, and otherwise over them.
   for cell, landing in shown_landings(world.survey.landings, stop, layout) {
-    met = landing.haul.catch_rate()
-    fare = ink.fare(met)
-    glyph = ink.landing(landing.heading, met)
-    is_on_bloom = layout.row_height == 1 and fare is :good
-    style = ink.style(fare.color, if is_on_bloom { ink.deep_green } else { background })
+    fare = landing.fare()
+    glyph = ink.landing(landing.heading, fare)
+    is_on_bloom = layout.row_height == 1 and not fare.is_hungry
+    style = ink.style(ink.fare_color(fare), if is_on_bloom { ink.deep_green } else { background })
     frame.put(layout.left + cell, row + layout.row_height - 1, glyph, style)
   }
 }
@@ -131,7 +130,7 @@ fn shown_landings(landings: [Landing], stop: Stop, layout: Layout) -> Map<Int, L
   shown
 }
 
-fn hardship(landing: Landing) -> Int { Int(ink.fare(landing.haul.catch_rate())) }
+fn hardship(landing: Landing) -> Int { Int(landing.fare()) }
 
 // In eighths of a cell. The fishing between blooms is 0, and the very best fills the cell.
 fn bloom_height(catch_rate: Catch) -> Int { (catch_rate - 200) / 50 }
@@ -149,5 +148,5 @@ fn lateness(journey: Journey, layout: Layout, background: Color) -> Run {
     return ink.run("~{days}".pad_start(width), ink.slate, background)
   }
 
-  ink.run(ink.signed(came.days_late).pad_start(width), ink.fare(came.catch_rate).color, background)
+  ink.run(ink.signed(came.days_late).pad_start(width), ink.fare_color(came.fare()), background)
 }

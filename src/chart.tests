@@ -1,4 +1,5 @@
 import ./calendar { Date, Day }
+import ./fare { Fare }
 import ./journey { richest_day }
 import ./stop_lines { journey_line }
 import ./testing/diary { Diary, Visit, full_diary }
@@ -27,8 +28,7 @@ test "a landing is drawn in its month" {
 test "years later, a stop whose bloom has moved shows hungry birds, and how late they were" {
   world = after_years(20, 1)
   broken = Stop.all.filter(
-    stop => latest_journey(world, stop, :north).passage is some(passage)
-      and ink.fare(passage.catch_rate) is :poor
+    stop => latest_journey(world, stop, :north).passage is some(passage) and passage.fare() is :poor
   )
   expect not broken.is_empty()
   for stop in broken {
@@ -93,7 +93,7 @@ fn arrows_in(row: [Run]) -> Map<Int, (Char, Color)> {
   arrows
 }
 
-table arrow_for(fare: ink.Fare, heading: Heading) -> (Char, Color) {
+table arrow_for(fare: Fare, heading: Heading) -> (Char, Color) {
   :good | :north => ('▲', ink.white)
   :good | :south => ('▼', ink.white)
   :thin | :north => ('△', ink.orange)
@@ -106,7 +106,7 @@ table arrow_for(fare: ink.Fare, heading: Heading) -> (Char, Color) {
 fn Diary.arrows(self, stop: Stop, left: Int, cells: Int) -> Map<Int, (Char, Color)> {
   var arrows = Map<Int, (Char, Color)>()
   charted = @visits.filter(visit => visit.stop == stop and visit.is_charted(@world.date))
-  for fare in [ink.Fare.good, :thin, :poor] {
+  for fare in [Fare.good, :thin, :poor] {
     for visit in charted.filter(visit => visit.fare() == fare) {
       arrows[left + visit.landed.day * cells / year_days] = arrow_for(fare, visit.heading)
     }

@@ -12,9 +12,6 @@ part flock_rules
 // The fat that a day at a stop burns.
 pub const upkeep = 150
 
-// Birds go hungry on any fishing that's worse.
-pub fn is_good_fishing(catch_rate: Catch) -> Bool { catch_rate >= upkeep + 250 }
-
 // Below this much fat, birds begin to starve.
 pub const hungry_fat = 1000
 

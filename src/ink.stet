@@ -2,8 +2,8 @@
 import extra/tui { Color, Frame, Run, Style }
 import ./atlas { Heading }
 import ./calendar { term_years }
-import ./flock { Flock, hungry_fat, is_good_fishing, upkeep }
-import ./food { Catch }
+import ./fare { Fare }
+import ./flock { Flock, hungry_fat }
 
 pub const night: Color = :rgb(10, 14, 26)
 pub const band: Color = :rgb(32, 42, 66)
@@ -60,26 +60,15 @@ pub fn arrow(heading: Heading) -> Str {
   if heading is :north { "▲" } else { "▼" }
 }
 
-// How well birds do on some fishing, from best to worst.
-pub table Fare | color: Color {
-  good         | white
-  thin         | orange
-  poor         | red
-}
-
-pub fn fare(catch_rate: Catch) -> Fare {
-  if is_good_fishing(catch_rate) {
-    :good
-  } else if catch_rate >= upkeep + 120 {
-    :thin
-  } else {
-    :poor
-  }
-}
-
 // The arrow for birds that land, which is hollow if they go hungry.
-pub fn landing(heading: Heading, catch_rate: Catch) -> Str {
-  if fare(catch_rate) is :good { arrow(heading) } else if heading is :north { "△" } else { "▽" }
+pub fn landing(heading: Heading, fare: Fare) -> Str {
+  if not fare.is_hungry { arrow(heading) } else if heading is :north { "△" } else { "▽" }
+}
+
+pub table fare_color(fare: Fare) -> Color {
+  :good => white
+  :thin => orange
+  :poor => red
 }
 
 // A flock's color, by how much fat it has left.
@@ -117,5 +106,4 @@ pub fn YearAxis.draw(self, edit frame: Frame, row: Int) {
 }
 
 expect YearAxis(26, 8, 60).column_of(26) == 60 and YearAxis(100, 8, 60).column_of(100) == 60
-expect fare(600) == :good and fare(300) == :thin and fare(200) == :poor
 expect signed(3) == "+3" and signed(0) == "0" and signed(-3) == "-3"

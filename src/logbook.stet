@@ -1,7 +1,7 @@
 // What happened at each stop in each calendar year, from which the yearly report is drawn.
 import ./atlas { Stop, stop_count }
 import ./census { Losses }
-import ./flock { Activity, is_good_fishing }
+import ./flock { Activity }
 import ./survey { Landing }
 
 // Birds are late if they land this many days after their journey's peak, or more.
@@ -97,7 +97,7 @@ pub fn Logbook.close_year(edit self, landings: [Landing]) {
     edit entry = @this_year.entries[Int(landing.stop)]
     entry.landed += landing.birds
     if landing.days_late >= late_days { entry.late += landing.birds }
-    if not is_good_fishing(landing.haul.catch_rate()) { entry.hungry += landing.birds }
+    if landing.fare().is_hungry { entry.hungry += landing.birds }
   }
 
   @reports.push(replace(edit @this_year, Report {}))

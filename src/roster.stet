@@ -2,6 +2,7 @@
 import extra/tui { Frame, Run }
 import ./atlas { Heading, Stop }
 import ./calendar
+import ./fare { Fare }
 import ./flock { Flock, Reason }
 import ./ink
 import ./route { max_fat }
@@ -83,7 +84,7 @@ pub fn describe(world: World, selected: Size) -> List<List<Run>> {
     var runs: List<Run> = [ink.run(ink.arrow(heading), ink.gray)]
     for (stop, catch_rate) in known {
       label = if has_room { stop.short_title() } else { stop.title.first_bytes(4) }
-      runs.push(ink.run(" {label}", ink.fare(catch_rate).color))
+      runs.push(ink.run(" {label}", ink.fare_color(Fare(catch_rate))))
     }
 
     lines.push(runs)

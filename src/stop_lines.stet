@@ -42,12 +42,12 @@ fn describe_journey(world: World, stop: Stop, heading: Heading) -> List<Run> {
   came = passage
     else return [opening, ink.run("No {heading.name}bound birds came in year {year}.", ink.gray)]
 
-  fare = ink.fare(came.catch_rate)
+  fare = came.fare()
   gap = came.days_late.abs().with_noun("day", "days")
   side = if came.days_late < 0 { "before" } else { "after" }
   [
     opening,
     ink.run("{came.birds.with_commas()} landed {gap} {side} it in year {year}: ", ink.gray),
-    ink.run("{fare.name} fishing.", fare.color),
+    ink.run("{fare.name} fishing.", ink.fare_color(fare)),
   ]
 }

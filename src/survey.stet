@@ -1,6 +1,7 @@
 // What the wardens write down at each stop, from which the charts are drawn.
 import ./atlas { Atlas, Heading, Stop, stop_count }
 import ./calendar { Date, year_days }
+import ./fare { Fare }
 import ./flock { Flock }
 import ./food { Catch }
 
@@ -27,12 +28,16 @@ pub data Landing {
   haul: Haul,
 }
 
+pub fn Landing.fare(self) -> Fare { Fare(@haul.catch_rate()) }
+
 // Sums over the birds that called at one stop on one journey.
 data Tally { birds: Size = 0, days_late: Int = 0, haul: Haul = Haul {} }
 
 // One journey at one stop: how many birds landed, how long after the bloom's peak on average, and
 // how good the fishing was while they stayed.
 pub data Passage { birds: Size, days_late: Int, catch_rate: Catch }
+
+pub fn Passage.fare(self) -> Fare { Fare(@catch_rate) }
 
 pub type Survey {
   // The last twelve months' landings, and the fishing at each stop on each of those days.

@@ -56,12 +56,13 @@ fn draw_journey(edit panel: Frame, world: World, stop: Stop, heading: Heading) {
       panel.put(column, row, "┊", ink.style(ink.slate))
     }
 
+    fare = passage.fare()
     background = if landing_row == peak_row { ink.deep_green } else { ink.night }
     panel.put(
       column,
       landing_row,
-      ink.landing(heading, passage.catch_rate),
-      ink.style(ink.fare(passage.catch_rate).color, background),
+      ink.landing(heading, fare),
+      ink.style(ink.fare_color(fare), background),
     )
   }
 }

@@ -1,17 +1,21 @@
 // A model of the survey, which finds each visit by watching the flocks from outside.
 import ../atlas { Heading, Stop }
 import ../calendar { Date, year_days }
+import ../fare { Fare }
 import ../food { Catch }
-import ../ink
 import ../world { World }
 import ./worlds { Years, with_reserves }
 
 // One flock's stay at a stop. `days` has its birds and the fishing on each day that it ended there.
 pub data Visit { landed: Date, stop: Stop, heading: Heading, days: List<(Int, Catch)> = [] }
 
-pub fn Visit.fare(self) -> ink.Fare {
+pub fn Visit.fare(self) -> Fare {
   caught = @days.sum(((birds, catch_rate)) => birds * catch_rate)
-  ink.fare(caught / @days.sum(((birds, _)) => birds))
+  match caught / @days.sum(((birds, _)) => birds) {
+    0..=269 => :poor
+    270..=399 => :thin
+    else => :good
+  }
 }
 
 // A world, and every visit since year 1 began, found by watching its flocks.
