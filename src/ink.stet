@@ -1,7 +1,6 @@
 // The colors and small marks that every page shares.
 import extra/tui { Color, Frame, Run, Style }
 import ./atlas { Heading }
-import ./calendar { term_years }
 import ./fare { Fare }
 import ./flock { Flock, hungry_fat }
 
@@ -85,25 +84,4 @@ pub fn eighths(height: Int) -> Str {
   [" ", "▁", "▂", "▃", "▄", "▅", "▆", "▇", "█"][height.clamp(0, 8)]
 }
 
-// The years along the bottom of a chart: the player's whole term, or as many of the latest years.
-pub data YearAxis { first: Size, left: Int, year_columns: Int }
-
-const axis_years = term_years + 2
-
-pub fn YearAxis.new(this_year: Size, left: Int, columns: Int) -> YearAxis {
-  require columns >= axis_years
-
-  YearAxis { first: max(this_year + 1 - axis_years, 0), left, year_columns: columns / axis_years }
-}
-
-pub fn YearAxis.column_of(self, year: Size) -> Int { @left + (year - @first) * @year_columns }
-
-pub fn YearAxis.draw(self, edit frame: Frame, row: Int) {
-  frame.put(@left - 5, row, "year", style(gray))
-  for year in @first..@first + axis_years {
-    if year % 5 == 0 { frame.put(@column_of(year), row, "{year}", style(gray)) }
-  }
-}
-
-expect YearAxis(26, 8, 60).column_of(26) == 60 and YearAxis(100, 8, 60).column_of(100) == 60
 expect signed(3) == "+3" and signed(0) == "0" and signed(-3) == "-3"

@@ -2,6 +2,7 @@
 import extra/tui { Frame, Run }
 import ./census { Ledger }
 import ./ink
+import ./year_axis { YearAxis }
 
 const table_columns = 44
 const label_columns = 7
@@ -40,7 +41,7 @@ fn draw_bars(edit frame: Frame, ledger: Ledger, unprotected: Ledger) {
   ])
 
   last_year = ledger.years.size - 1
-  axis = ink.YearAxis(last_year, label_columns, frame.columns - label_columns - 2)
+  axis = YearAxis(last_year, label_columns, frame.columns - label_columns - 2)
   axis.draw(edit frame, frame.rows - 2)
 
   var most = 1

@@ -4,6 +4,7 @@ import ./atlas { Heading, Stop }
 import ./calendar { day_text }
 import ./ink
 import ./world { World }
+import ./year_axis { YearAxis }
 
 const label_columns = 8
 
@@ -25,7 +26,7 @@ fn draw_journey(edit panel: Frame, world: World, stop: Stop, heading: Heading) {
     ink.run(" {heading.name}bound landings", ink.gray),
   ])
 
-  years = ink.YearAxis(world.date.year, label_columns, panel.columns - label_columns - 1)
+  years = YearAxis(world.date.year, label_columns, panel.columns - label_columns - 1)
   years.draw(edit panel, panel.rows - 2)
 
   var days = List<Int>()
