@@ -1,4 +1,5 @@
 // The warning for a stop where a reserve tends to be wasted. README.md has the measurements.
+// Each page that shows a stop draws it, in a place of its own choosing.
 import extra/tui { Frame }
 import ./atlas { Stop }
 import ./ink

@@ -70,9 +70,9 @@ test "at any size, a caution is whole, and takes the place of nothing but the ch
       (shown, left, top) = caution_on(screen) else panic("there's no caution")
       expect shown == text
       if page is :trend {
-        var frame = ink.blank(columns, rows - header_rows - footer_rows)
-        trend.draw(edit frame, player.app.world, stop)
-        plain = "\n".repeat(header_rows) + frame.text() + "\n"
+        page_rows = rows - header_rows - footer_rows
+        panels = trend.without_caution(player.app.world, stop, columns, page_rows)
+        plain = "\n".repeat(header_rows) + panels + "\n"
       }
 
       for row in header_rows..rows - footer_rows {

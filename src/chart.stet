@@ -2,6 +2,7 @@
 import extra/tui { Color, Frame, Run }
 import ./atlas { Heading, Stop, stop_count }
 import ./calendar { months, year_days }
+import ./caution
 import ./food { Catch }
 import ./ink
 import ./journey { Journey, latest_journey }
@@ -27,12 +28,6 @@ fn Layout.new(frame: Frame) -> Layout {
   spare_rows = frame.rows - stop_count * row_height - other_rows
   top = if spare_rows > 2 { spare_rows / 2 } else { 0 }
   Layout { is_wide, left, width: room / 12 * 12, top, row_height }
-}
-
-// The first row below the legend of the chart that's drawn on this frame.
-pub fn row_below(frame: Frame) -> Int {
-  layout = Layout(frame)
-  layout.top + stop_count * layout.row_height + other_rows
 }
 
 fn Layout.cell_of(self, day: Int) -> Int { day * @width / year_days }
@@ -68,6 +63,7 @@ pub fn draw(edit frame: Frame, world: World, selected: Stop) {
     ink.run(" hungry", ink.gray),
   ])
   frame.put(1, below + 2, "+ days late  - days early  ~ no birds came", ink.style(ink.gray))
+  caution.draw(edit frame, below + 3, selected)
 }
 
 fn draw_stop(edit frame: Frame, layout: Layout, world: World, stop: Stop, is_selected: Bool) {

@@ -2,6 +2,7 @@
 import extra/tui { Frame }
 import ./atlas { Heading, Stop }
 import ./calendar { day_text }
+import ./caution
 import ./ink
 import ./world { World }
 import ./year_axis { YearAxis }
@@ -9,6 +10,12 @@ import ./year_axis { YearAxis }
 const label_columns = 8
 
 pub fn draw(edit frame: Frame, world: World, stop: Stop) {
+  draw_panels(edit frame, world, stop)
+  caution.draw(edit frame, frame.rows - 1, stop)
+}
+
+// The panels leave their last row blank.
+fn draw_panels(edit frame: Frame, world: World, stop: Stop) {
   headings = Heading.all.filter(heading => heading.calls_at(stop))
   width = frame.columns / headings.size
   for at, heading in headings {

@@ -2,6 +2,13 @@ import ./testing/player { Player }
 import ./testing/screen { single_spaced }
 import ./testing/worlds { after_years }
 
+// The text of the page, as it would be if no stop had a caution.
+pub fn without_caution(world: World, stop: Stop, columns: Int, rows: Int) -> Text {
+  var frame = ink.blank(columns, rows)
+  draw_panels(edit frame, world, stop)
+  frame.text()
+}
+
 test "every day gets a row of the chart" (first: i16, second: i16, extra_rows: u8) {
   scale = DayScale([first, second], 1 + Int(extra_rows))
   expect 0 <= scale.row_of(min(first, second)) <= scale.row_of(max(first, second)) < scale.rows

@@ -5,7 +5,6 @@ import extra/tui { Frame }
 import ./app { App, Card, Page }
 import ./calendar { day_text }
 import ./cards
-import ./caution
 import ./chart
 import ./globe
 import ./ink
@@ -97,11 +96,8 @@ fn draw(edit frame: Frame, app: App) {
   var page = ink.blank(frame.columns, frame.rows - header_rows - rows_below)
   match app.page {
     :globe => draw_globe_and_chart(edit page, app)
-    :chart => draw_chart(edit page, app)
-    :trend => {
-      trend.draw(edit page, app.world, app.stop)
-      caution.draw(edit page, page.rows - 1, app.stop)
-    }
+    :chart => chart.draw(edit page, app.world, app.stop)
+    :trend => trend.draw(edit page, app.world, app.stop)
     :flocks => roster.draw(edit page, app.world, app.flock)
     :census => register.draw(edit page, app.world.ledger, app.unprotected.ledger)
     :report => report.draw(edit page, app.world, app.report_year(), app.stop)
@@ -133,13 +129,8 @@ fn draw_globe_and_chart(edit page: Frame, app: App) {
   page.put_frame(0, (page.rows - globe_rows) / 2, left)
 
   var right = ink.blank(page.columns - left.columns, page.rows)
-  draw_chart(edit right, app)
+  chart.draw(edit right, app.world, app.stop)
   page.put_frame(left.columns, 0, right)
-}
-
-fn draw_chart(edit frame: Frame, app: App) {
-  chart.draw(edit frame, app.world, app.stop)
-  caution.draw(edit frame, chart.row_below(frame), app.stop)
 }
 
 fn draw_tabs(edit frame: Frame, app: App) {
