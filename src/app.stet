@@ -12,15 +12,15 @@ pub table Pace | beat: Duration | days: Int {
   racing       | 50ms           | 6
 }
 
-// What the lines below a page describe. The arrows choose among stops or flocks.
-pub type Subject = stop | flock | year
+// What ↑ and ↓ choose on a page.
+pub type Choice = stop | flock | nothing
 
-pub table Page | title: Str | subject: Subject {
+pub table Page | title: Str | choice: Choice {
   globe        | "Globe"    | :stop
   chart        | "Chart"    | :stop
   trend        | "Trend"    | :stop
   flocks       | "Flocks"   | :flock
-  census       | "Census"   | :year
+  census       | "Census"   | :nothing
   report       | "Report"   | :stop
 }
 
@@ -77,10 +77,10 @@ pub fn App.turn_page(edit self, steps: Int) {
 }
 
 pub fn App.move_selection(edit self, steps: Int) {
-  match @page.subject {
+  match @page.choice {
     :stop => @stop = Stop.all[(Int(@stop) + steps).floor_mod(Stop.all.size)]
     :flock => @flock = (@flock + steps).floor_mod(@world.flocks.size)
-    :year => {}
+    :nothing => {}
   }
 }
 
@@ -91,7 +91,7 @@ pub fn App.change_report_year(edit self, steps: Int) {
 }
 
 pub fn App.toggle_reserve(edit self) {
-  if @page.subject is not :stop {
+  if @page.choice is not :stop {
     @notice = "Choose a stop on page 1, 2, 3 or 6 to protect it."
     return
   }

@@ -1,7 +1,7 @@
 // What the screen shows, and what each key does.
 import colors { ColorSupport }
 import extra/term_ui as ui
-import extra/tui { Frame }
+import extra/tui { Frame, Run }
 import ./app { App, Card, Page }
 import ./calendar { day_text }
 import ./cards
@@ -18,9 +18,11 @@ import ./trend
 const min_columns = 80
 const min_rows = 24
 
-// The rows above and below the page.
+// From the top, the screen has the header and the row of pages, the page, any lines that describe
+// it, and the keys.
 const header_rows = 2
-const footer_rows = 4
+const description_rows = 3
+const key_rows = 1
 
 // This runs again after every key or timer, so the state changes only inside a handler.
 pub fn show(edit app: App, palette: ColorSupport) {
@@ -91,9 +93,21 @@ fn draw(edit frame: Frame, app: App) {
   draw_header(edit frame, app)
   draw_tabs(edit frame, app)
 
-  // The report has its own lines on the chosen stop, so it takes all of the footer but the keys.
-  rows_below = if app.page is :report { 1 } else { footer_rows }
-  var page = ink.blank(frame.columns, frame.rows - header_rows - rows_below)
+  lines = description(app)
+  var page = ink.blank(frame.columns, frame.rows - header_rows - lines.size - key_rows)
+  draw_page(edit page, app)
+  frame.put_frame(0, header_rows, page)
+  for at, runs in lines { frame.put_row(1, header_rows + page.rows + at, runs) }
+
+  draw_keys(edit frame, app)
+  match app.card {
+    some(:help) => cards.draw(edit frame, cards.help())
+    some(:verdict(verdict)) => cards.draw(edit frame, cards.verdict(verdict))
+    none => {}
+  }
+}
+
+fn draw_page(edit page: Frame, app: App) {
   match app.page {
     :globe => draw_globe_and_chart(edit page, app)
     :chart => chart.draw(edit page, app.world, app.stop)
@@ -102,23 +116,23 @@ fn draw(edit frame: Frame, app: App) {
     :census => register.draw(edit page, app.world.ledger, app.unprotected.ledger)
     :report => report.draw(edit page, app.world, app.report_year(), app.stop)
   }
+}
 
-  frame.put_frame(0, header_rows, page)
-
-  lines = match app.page.subject {
-    :stop if app.page is :report => []
-    :stop => stop_lines.describe(app.world, app.stop)
-    :flock => roster.describe(app.world, app.flock)
-    :year => register.describe(app.world.ledger, app.world.birds(), app.unprotected.birds())
+// The lines below the page, which gets all the rows that they leave.
+fn description(app: App) -> List<List<Run>> {
+  world = app.world
+  match app.page {
+    :globe | :chart | :trend => padded(stop_lines.describe(world, app.stop))
+    :flocks => padded(roster.describe(world, app.flock))
+    :census => padded(register.describe(world.ledger, world.birds(), app.unprotected.birds()))
+    :report => []
   }
+}
 
-  for at, runs in lines { frame.put_row(1, frame.rows - footer_rows + at, runs) }
-  draw_keys(edit frame, app)
-  match app.card {
-    some(:help) => cards.draw(edit frame, cards.help())
-    some(:verdict(verdict)) => cards.draw(edit frame, cards.verdict(verdict))
-    none => {}
-  }
+// Adds blank lines, so that a page keeps its height whatever is chosen on it.
+fn padded(take lines: List<List<Run>>) -> List<List<Run>> {
+  lines.grow_to(description_rows, [])
+  lines
 }
 
 // A cell is about twice as tall as it's wide.
@@ -182,7 +196,7 @@ fn draw_header(edit frame: Frame, app: App) {
 }
 
 fn draw_keys(edit frame: Frame, app: App) {
-  row = frame.rows - 1
+  row = frame.rows - key_rows
   ink.fill_row(edit frame, row, ink.band)
   if not app.notice.is_empty() {
     return frame.put(1, row, app.notice, ink.style(ink.orange, ink.band))
@@ -197,13 +211,13 @@ fn key_hints(app: App) -> List<(Str, Str)> {
     return [("Enter", "carry on"), ("r", "try this globe again"), ("q", "quit")]
   }
 
-  choosing: List<(Str, Str)> = match app.page.subject {
+  choosing: List<(Str, Str)> = match app.page.choice {
     :stop => [
       ("↑↓", "stop"),
       ("Enter", if app.world.reserves.covers(app.stop) { "lift" } else { "protect" }),
     ]
     :flock => [("↑↓", "flock")]
-    :year => []
+    :nothing => []
   }
 
   choosing + [
