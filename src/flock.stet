@@ -191,7 +191,8 @@ pub fn Flock.live_day(
     :resting(stay) => {
       had = @fat
       fed = @forage(stay, around.date.day, edit shoals[Int(stay.stop)])
-      @stay_or_leave(fed, around, has_gained: @fat > had)
+      @stay_or_leave(fed, around)
+      @note_how_fattening_went(had)
     }
     :flying(leg) => {
       if @fat < flight_burn { exhausted = @lose(7000, edit rng) }
@@ -250,7 +251,7 @@ fn Flock.outlook(self, here: Stop, around: Surroundings) -> Outlook {
   }
 }
 
-fn Flock.stay_or_leave(edit self, stay: Stay, around: Surroundings, has_gained: Bool) {
+fn Flock.stay_or_leave(edit self, stay: Stay, around: Surroundings) {
   outlook = @outlook(stay.stop, around)
   prospect = outlook.choose(around.atlas) else {
     reason: Reason = if stay.stop == outlook.heading.goal { :summering } else { :nothing_in_reach }
@@ -259,7 +260,7 @@ fn Flock.stay_or_leave(edit self, stay: Stay, around: Surroundings, has_gained: 
   }
 
   days_since_due = days_after(outlook.heading.due_day(stay.stop), around.date.day - @lag)
-  if reason_to_linger(outlook, prospect, days_since_due, has_gained) is some(reason) {
+  if reason_to_linger(outlook, prospect, days_since_due) is some(reason) {
     @activity = :resting(Stay { ..stay, reason })
     return
   }
@@ -270,27 +271,33 @@ fn Flock.stay_or_leave(edit self, stay: Stay, around: Surroundings, has_gained: 
 
 // Why a flock that has somewhere to go would stay another day. The later it is, the less will keep
 // it, and nothing keeps it at a home once the calendar says to go.
-fn reason_to_linger(
-  outlook: Outlook,
-  prospect: Prospect,
-  days_since_due: Int,
-  has_gained: Bool,
-) -> Reason? {
+fn reason_to_linger(outlook: Outlook, prospect: Prospect, days_since_due: Int) -> Reason? {
   gain = outlook.catches[Int(outlook.here)] - upkeep
   if outlook.here.is_home() or gain <= 0 { return none }
 
-  for_fat = wait_for_fat(outlook.fat, has_gained)
-  if outlook.fat < prospect.cost + route.safe_margin and days_since_due < 30 { return for_fat }
-  if gain >= 100 and outlook.fat < max_fat - 500 and days_since_due < 12 { return for_fat }
+  if outlook.fat < prospect.cost + route.safe_margin and days_since_due < 30 { return :fattening }
+  if gain >= 100 and outlook.fat < max_fat - 500 and days_since_due < 12 { return :fattening }
   if gain >= 100 and days_since_due < 5 { return :ahead_of_calendar }
   if outlook.tailwind <= -10 and days_since_due < 15 { return :awaiting_wind }
   none
 }
 
-// How a wait for more fat went today. A flock judges a stop by what a bird could catch that
-// morning, but other flocks may eat first, so it can wait and gain nothing.
-fn wait_for_fat(fat: Fat, has_gained: Bool) -> Reason {
-  if fat == max_fat { :full_but_wary } else if has_gained { :fattening } else { :failing_to_fatten }
+// This only picks page 4's words, once a flock has chosen to stay and fatten. A flock judges a stop
+// by what a bird could catch that morning, but other flocks may eat first, so it can wait and gain
+// nothing. `had` is its fat before it fed.
+fn Flock.note_how_fattening_went(edit self, had: Fat) {
+  :resting(stay) = @activity else return
+  if stay.reason is not :fattening { return }
+
+  reason: Reason = if @fat == max_fat {
+    :full_but_wary
+  } else if @fat > had {
+    :fattening
+  } else {
+    :failing_to_fatten
+  }
+
+  @activity = :resting(Stay { ..stay, reason })
 }
 
 // The latest visit counts for as much as all the earlier ones.

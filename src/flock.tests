@@ -203,14 +203,14 @@ test "fat, the wind and the date decide whether a flock lingers" {
   }
 
   next = Prospect { stop: :halcyon, is_seen: true, catch_rate: 500, cost: 1900 }
-  expect reason_to_linger(ready, next, 6, true) is none
-  expect reason_to_linger(ready, next, 0, true) == :ahead_of_calendar
-  expect reason_to_linger(Outlook { ..ready, fat: 4000 }, next, 6, true) == :fattening
-  expect reason_to_linger(Outlook { ..ready, fat: 4000 }, next, 20, true) is none
-  expect reason_to_linger(Outlook { ..ready, fat: 2000 }, next, 20, true) == :fattening
-  expect reason_to_linger(Outlook { ..ready, tailwind: -10 }, next, 6, true) == :awaiting_wind
-  expect reason_to_linger(Outlook { ..ready, tailwind: -10 }, next, 20, true) is none
-  expect reason_to_linger(Outlook { ..ready, fat: 2000, catches: [100; stop_count] }, next, 0, true)
+  expect reason_to_linger(ready, next, 6) is none
+  expect reason_to_linger(ready, next, 0) == :ahead_of_calendar
+  expect reason_to_linger(Outlook { ..ready, fat: 4000 }, next, 6) == :fattening
+  expect reason_to_linger(Outlook { ..ready, fat: 4000 }, next, 20) is none
+  expect reason_to_linger(Outlook { ..ready, fat: 2000 }, next, 20) == :fattening
+  expect reason_to_linger(Outlook { ..ready, tailwind: -10 }, next, 6) == :awaiting_wind
+  expect reason_to_linger(Outlook { ..ready, tailwind: -10 }, next, 20) is none
+  expect reason_to_linger(Outlook { ..ready, fat: 2000, catches: [100; stop_count] }, next, 0)
     is none
 }
 
@@ -231,8 +231,13 @@ test "a flock that waits for fat is full, gaining or trying in vain, and waits j
   }
 
   far = Prospect { stop: :drift, is_seen: false, catch_rate: 500, cost: 4940 }
-  expect reason_to_linger(outlook, far, 29, has_gained) == reason
-  expect reason_to_linger(outlook, far, 30, has_gained) is none
+  expect reason_to_linger(outlook, far, 29) == :fattening
+  expect reason_to_linger(outlook, far, 30) is none
+
+  stay = Stay { stop: :jade, heading: :north, reason: :fattening }
+  var flock = Flock { ..flock_at(:jade, :north, fat), activity: :resting(stay) }
+  flock.note_how_fattening_went(had: if has_gained { fat - 1 } else { fat })
+  expect flock.activity == :resting(Stay { ..stay, reason })
 }
 
 // Northbound, no stop has a worse prevailing wind than Lantern Rock.
