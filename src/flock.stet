@@ -29,6 +29,19 @@ const best_brood_percent = 20
 // A flock forgets a stop when it has stayed away for more years than this.
 const memory_years = 4
 
+// A bird's chance of dying today, in 100,000.
+type Risk = Int where 0 <= it <= certain
+const certain = 100_000
+
+// For a bird that's flying with no fat left.
+const exhaustion_risk: Risk = 7000
+
+// For a bird that's at a stop with no fat left. It falls evenly to nothing at `hungry_fat`.
+const starvation_risk: Risk = 1500
+
+// For every bird. Over a year, it takes about a tenth of them.
+const old_age_risk: Risk = 28
+
 // Why a flock hasn't left its stop.
 pub type Reason =
   | just_landed
@@ -195,14 +208,14 @@ pub fn Flock.live_day(
       @note_how_fattening_went(had)
     }
     :flying(leg) => {
-      if @fat < flight_burn { exhausted = @lose(7000, edit rng) }
+      if @fat < flight_burn { exhausted = @lose(exhaustion_risk, edit rng) }
       @fly(leg, around)
     }
   }
 
   hunger = if @activity is :resting(_) { max(hungry_fat - @fat, 0) } else { 0 }
-  starved = @lose(hunger * 3 / 2, edit rng)
-  aged = @lose(28, edit rng)
+  starved = @lose(starvation_risk * hunger / hungry_fat, edit rng)
+  aged = @lose(old_age_risk, edit rng)
   chicks = if around.date.day == fledging_day { @fledge() } else { 0 }
   DayReport { chicks, losses: Losses { aged, starved, exhausted } }
 }
@@ -269,16 +282,40 @@ fn Flock.stay_or_leave(edit self, stay: Stay, around: Surroundings) {
   @activity = :flying(Leg { from: stay.stop, heading: outlook.heading, prospect })
 }
 
+// Until how many days after it was due at a stop a flock will wait there for each thing. It waits
+// longest for the fat to land with a safe margin, since setting off without that can kill it.
+const days_for_margin = 30
+const days_for_wind = 15
+const days_to_fill_up = 12
+const days_at_leisure = 5
+
+// A flock that could safely leave stays to feed only where a day adds this much fat.
+const worthwhile_gain = 100
+
+// With this much fat, the last few grams aren't worth waiting for.
+const nearly_full = max_fat - 500
+
+// This takes about a quarter off a flock's speed, so it's worth waiting out.
+const stiff_headwind = 10
+
 // Why a flock that has somewhere to go would stay another day. The later it is, the less will keep
 // it, and nothing keeps it at a home once the calendar says to go.
 fn reason_to_linger(outlook: Outlook, prospect: Prospect, days_since_due: Int) -> Reason? {
   gain = outlook.catches[Int(outlook.here)] - upkeep
   if outlook.here.is_home() or gain <= 0 { return none }
 
-  if outlook.fat < prospect.cost + route.safe_margin and days_since_due < 30 { return :fattening }
-  if gain >= 100 and outlook.fat < max_fat - 500 and days_since_due < 12 { return :fattening }
-  if gain >= 100 and days_since_due < 5 { return :ahead_of_calendar }
-  if outlook.tailwind <= -10 and days_since_due < 15 { return :awaiting_wind }
+  lacks_margin = outlook.fat < prospect.cost + route.safe_margin
+  if lacks_margin and days_since_due < days_for_margin { return :fattening }
+
+  if gain >= worthwhile_gain {
+    if outlook.fat < nearly_full and days_since_due < days_to_fill_up { return :fattening }
+    if days_since_due < days_at_leisure { return :ahead_of_calendar }
+  }
+
+  if outlook.tailwind <= -stiff_headwind and days_since_due < days_for_wind {
+    return :awaiting_wind
+  }
+
   none
 }
 
@@ -325,10 +362,6 @@ fn Flock.fly(edit self, leg: Leg, around: Surroundings) {
     :resting(Stay { stop: to, heading: leg.heading })
   }
 }
-
-// A bird's chance of dying today, in 100,000.
-type Risk = Int where 0 <= it <= certain
-const certain = 100_000
 
 // Returns how many birds died. A fraction of a bird is rounded up or down by chance.
 fn Flock.lose(edit self, risk: Risk, edit rng: random.Rng) -> Size {

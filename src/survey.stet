@@ -128,9 +128,13 @@ pub fn Survey.passage(self, stop: Stop, heading: Heading, year: Int) -> Passage?
   }
 }
 
+// Birds are overdue at a stop this many days after their timetable would bring them. At Nether Ice
+// that's past New Year, when the journey becomes the latest anyway, as last year's.
+const overdue_days = 60
+
 // The year of the latest journey. That's last year until this year's birds land, or are overdue.
 // The pages get it from `latest_journey`, along with that year's peak and passage.
 pub fn Survey.latest_year(self, stop: Stop, heading: Heading, today: Date) -> Int {
-  is_overdue = today.day >= heading.due_day(stop) + 60
+  is_overdue = today.day >= heading.due_day(stop) + overdue_days
   if @has_landings(stop, heading, today.year) or is_overdue { today.year } else { today.year - 1 }
 }
