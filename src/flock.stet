@@ -213,8 +213,7 @@ pub fn Flock.live_day(
     }
   }
 
-  hunger = if @activity is :resting(_) { max(hungry_fat - @fat, 0) } else { 0 }
-  starved = @lose(starvation_risk * hunger / hungry_fat, edit rng)
+  starved = @lose(@risk_from_hunger(), edit rng)
   aged = @lose(old_age_risk, edit rng)
   chicks = if around.date.day == fledging_day { @fledge() } else { 0 }
   DayReport { chicks, losses: Losses { aged, starved, exhausted } }
@@ -323,18 +322,13 @@ fn reason_to_linger(outlook: Outlook, prospect: Prospect, days_since_due: Int) -
 // by what a bird could catch that morning, but other flocks may eat first, so it can wait and gain
 // nothing. `had` is its fat before it fed.
 fn Flock.note_how_fattening_went(edit self, had: Fat) {
-  :resting(stay) = @activity else return
-  if stay.reason is not :fattening { return }
-
-  reason: Reason = if @fat == max_fat {
-    :full_but_wary
-  } else if @fat > had {
-    :fattening
-  } else {
-    :failing_to_fatten
+  if edit @activity is :resting(stay) and stay.reason is :fattening {
+    if @fat == max_fat {
+      stay.reason = :full_but_wary
+    } else if @fat <= had {
+      stay.reason = :failing_to_fatten
+    }
   }
-
-  @activity = :resting(Stay { ..stay, reason })
 }
 
 // The latest visit counts for as much as all the earlier ones.
@@ -361,6 +355,11 @@ fn Flock.fly(edit self, leg: Leg, around: Surroundings) {
   } else {
     :resting(Stay { stop: to, heading: leg.heading })
   }
+}
+
+fn Flock.risk_from_hunger(self) -> Risk {
+  if @fat >= hungry_fat or @activity is :flying(_) { return 0 }
+  starvation_risk * (hungry_fat - @fat) / hungry_fat
 }
 
 // Returns how many birds died. A fraction of a bird is rounded up or down by chance.
