@@ -13,7 +13,7 @@ None.
 7. The peak date that's shown for a stop and a direction never moves later from one day to the next. Long after the term, a peak can move back past New Year, from 1 Jan to 30 Dec.
 8. When the line under the chart calls a journey's fishing thin or poor, and all its landings are on the chart, that stop's row has a hollow arrow.
 9. A finished year's figures and stars never change. Its report's Starved and At sea add up to its census's losses to hunger and at sea, and each stop's crossings add up to its At sea.
-10. s changes nothing but the reserves and the bottom row. The census is the same as if those reserves had been set with Enter, and a second s on the same day changes nothing.
+10. s changes nothing but the reserves and the bottom row. The census is the same as if those reserves had been set with Enter, and pressing s twice on one day is the same as pressing it once.
 11. With 16 colors, 256 or more, no letter, figure or arrow is drawn in the color of its own background.
 
 ## Other rules that a player would notice
